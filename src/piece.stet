@@ -1,0 +1,41 @@
+// The pieces that a track is built from.
+
+// The grid has squares on the ground, and levels above and below it.
+pub const square_meters = 40
+pub const level_meters = 3
+
+// The length of a straight or a ramp, in squares. A longer one is made of several pieces.
+pub const max_length = 50
+pub type Length = Int where 1 <= it <= max_length
+
+pub table Side | sign: Int | opposite: Side {
+  left         | 1         | :right
+  right        | -1        | :left
+}
+
+pub table Slope | sign: Int {
+  up            | 1
+  down          | -1
+}
+
+// A bend is a quarter circle in a block of the grid that has `span` squares on each side.
+pub table Curve | span: Int {
+  tight         | 1
+  medium        | 2
+  fast          | 3
+  sweeping      | 4
+}
+
+// A ramp rises or falls one level in each square.
+pub type Piece = straight(Length) | bend(Side, Curve) | ramp(Slope, Length)
+
+// A bend starts and ends in the middle of a square's edge, which takes half a square off its span.
+pub fn Curve.radius_meters(self) -> Int { @span * square_meters - square_meters / 2 }
+
+pub fn Piece.label(self) -> Text {
+  match self {
+    :straight(length) => "straight {length * square_meters} m"
+    :bend(side, curve) => "{curve.name} {side.name}"
+    :ramp(slope, length) => "ramp {slope.name} {length * level_meters} m"
+  }
+}

@@ -1,0 +1,111 @@
+// Where a run of pieces leads, and whether that's back to the start.
+import ./piece { Piece, Side, level_meters, square_meters }
+
+pub table Heading | x: Int | y: Int | left: Heading | right: Heading {
+  east            | 1      | 0      | :north        | :south
+  north           | 0      | 1      | :west         | :east
+  west            | -1     | 0      | :south        | :north
+  south           | 0      | -1     | :east         | :west
+}
+
+pub fn Heading.turned(self, side: Side) -> Heading {
+  match side {
+    :left => @left
+    :right => @right
+  }
+}
+
+// A joint between two pieces. (x, y) is the square that the car is about to enter.
+pub data Pose { x: Int, y: Int, level: Int, heading: Heading }
+
+pub const start = Pose { x: 0, y: 0, level: 0, heading: :east }
+
+// Moves without turning. `across` counts squares to the left.
+pub fn Pose.shifted(self, ahead: Int, across: Int = 0, rise: Int = 0) -> Pose {
+  Pose {
+    x: @x + ahead * @heading.x + across * @heading.left.x,
+    y: @y + ahead * @heading.y + across * @heading.left.y,
+    level: @level + rise,
+    heading: @heading,
+  }
+}
+
+// Returns the far end of a piece that's laid here.
+pub fn Pose.after(self, piece: Piece) -> Pose {
+  match piece {
+    :straight(length) => @shifted(length)
+    :ramp(slope, length) => @shifted(length, rise: length * slope.sign)
+    :bend(side, curve) => Pose {
+      ..@shifted(curve.span - 1, curve.span * side.sign),
+      heading: @heading.turned(side),
+    }
+  }
+}
+
+pub fn Pose.after_all(self, pieces: [Piece]) -> Pose {
+  claim result.level == @level + pieces.sum(levels_gained)
+  claim (Int(result.heading) - Int(@heading) - pieces.sum(left_turns)) % 4 == 0
+
+  var end = self
+  for at, piece in pieces {
+    invariant end.level == @level + pieces[..at].sum(levels_gained)
+    invariant (Int(end.heading) - Int(@heading) - pieces[..at].sum(left_turns)) % 4 == 0
+
+    end = end.after(piece)
+  }
+
+  end
+}
+
+pub fn is_closed(pieces: [Piece]) -> Bool {
+  spec end = start.after_all(pieces)
+  claim result
+    == (pieces.size > 0 and end.x == 0 and end.y == 0 and end.level == 0 and end.heading == :east)
+
+  // The car never meets a step or a kink at the start line.
+  claim if result {
+    pieces.sum(levels_gained) == 0 and pieces.sum(left_turns) % 4 == 0
+  }
+
+  not pieces.is_empty() and start.after_all(pieces) == start
+}
+
+spec fn levels_gained(piece: Piece) -> Int {
+  match piece {
+    :ramp(:up, length) => length
+    :ramp(:down, length) => -length
+    else => 0
+  }
+}
+
+spec fn left_turns(piece: Piece) -> Int {
+  match piece {
+    :bend(:left, _) => 1
+    :bend(:right, _) => -1
+    else => 0
+  }
+}
+
+table turn_to_start(heading: Heading) -> Str? {
+  :east  => none
+  :north => "90° right"
+  :west  => "180° round"
+  :south => "90° left"
+}
+
+// Says how to get from here to the start, as in "80 m west, 3 m down, 90° left".
+pub fn Pose.gap_text(self) -> Text {
+  var parts = List<Text>()
+  for (meters, if_over, if_under) in [
+    (@x * square_meters, "west", "east"),
+    (@y * square_meters, "south", "north"),
+    (@level * level_meters, "down", "up"),
+  ] {
+    if meters != 0 {
+      parts.push("{meters.abs()} m {if meters > 0 { if_over } else { if_under }}")
+    }
+  }
+
+  if turn_to_start(@heading) is some(turn) { parts.push(turn) }
+  parts.join(", ")
+}

@@ -1,0 +1,32 @@
+import ./piece
+
+const left = Piece.bend(:left, :tight)
+const right = Piece.bend(:right, :tight)
+
+test "four like bends make a circle" {
+  bend = Piece.bend(each(Side.all), each(piece.Curve.all))
+  expect is_closed([bend, bend, bend, bend])
+  expect not is_closed([bend, bend, bend])
+}
+
+test "no pieces make no circuit" { expect not is_closed([]) }
+
+test "a gap in position alone keeps it open" {
+  pieces: List<Piece> = [:straight(2), left, left, :straight(1), left, left]
+  expect not is_closed(pieces) and start.after_all(pieces).gap_text() == "40 m west"
+}
+
+test "a gap in height alone keeps it open" {
+  pieces: List<Piece> = [:ramp(:up, 2), left, left, :straight(2), left, left]
+  expect not is_closed(pieces) and start.after_all(pieces).gap_text() == "6 m down"
+}
+
+test "a gap in heading alone keeps it open" {
+  pieces: List<Piece> = [:straight(1), right, right, right]
+  expect not is_closed(pieces) and start.after_all(pieces).gap_text() == "90° right"
+}
+
+test "the gap names each thing that's off" {
+  end = start.after_all([:ramp(:down, 1), :bend(:right, :fast)])
+  expect end.gap_text() == "120 m west, 120 m north, 3 m up, 90° left"
+}
