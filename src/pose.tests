@@ -1,7 +1,5 @@
 import ./piece
-
-const left = Piece.bend(:left, :tight)
-const right = Piece.bend(:right, :tight)
+import ./samples { left, right }
 
 test "four like bends make a circle" {
   bend = Piece.bend(each(Side.all), each(piece.Curve.all))
