@@ -1,0 +1,189 @@
+// Estimates a car's speed along the road.
+//
+// Lengths are in centimeters. Speeds are squared, in (cm/s)², because steady braking takes the same
+// amount off that in each centimeter. So the rules are exact in whole numbers, and what holds at
+// both ends of a step holds all along it.
+import ./piece { Piece }
+
+// `top_speed` is in cm/s. The others are in cm/s²: sideways, slowing, and pulling away from rest.
+pub table Car | top_speed: Int | grip: Int | brakes: Int | traction: Int {
+  touring     | 7000           | 1300      | 1100        | 600
+  formula     | 9000           | 2600      | 3000        | 1200
+  kart        | 3500           | 1400      | 800         | 500
+}
+
+const gravity = 981
+
+// About 10 m of road. It's number `part` of those in `piece`, which is at `position` in the track.
+pub data Step { piece: Piece, position: Size, part: Size }
+
+pub fn step_count(piece: Piece) -> Int {
+  match piece {
+    :straight(length) | :ramp(_, length) => 4 * length
+    :bend(_, curve) => 3 * (2 * curve.span - 1)
+  }
+}
+
+pub fn steps(pieces: [Piece]) -> List<Step> {
+  var all = List<Step>()
+  for position, piece in pieces {
+    for part in 0..step_count(piece) { all.push(Step { piece, position, part }) }
+  }
+
+  all
+}
+
+// This is rounded down, so that the car never counts on road that isn't there.
+pub fn Step.length(self) -> Int {
+  match @piece {
+    :straight(_) => 1000
+    :ramp(_, _) => 1002
+    :bend(_, _) => 1047
+  }
+}
+
+fn Step.rise(self) -> Int {
+  if @piece is :ramp(slope, _) { 75 * slope.sign } else { 0 }
+}
+
+fn Car.limit(self, step: Step) -> Int {
+  top = @top_speed * @top_speed
+  if step.piece is :bend(_, curve) { min(top, @grip * curve.radius_meters() * 100) } else { top }
+}
+
+// The most that the car can take off its squared speed in a step. That's less downhill.
+fn Car.braking(self, step: Step) -> Int { 2 * (@brakes * step.length() + gravity * step.rise()) }
+
+// The squared speed after a step at full throttle. The pull fades to nothing at top speed.
+fn Car.accelerated(self, step: Step, squared: Int) -> Int {
+  require 0 <= squared <= @top_speed * @top_speed
+  claim result >= squared
+
+  top = @top_speed * @top_speed
+  pull = 2 * (@traction * step.length() - gravity * step.rise())
+  squared + pull * (top - squared) / top
+}
+
+// The position after `at`, on a lap of `count` steps.
+pub fn next(at: Int, count: Int) -> Int {
+  if at + 1 == count { 0 } else { at + 1 }
+}
+
+pub fn previous(at: Int, count: Int) -> Int {
+  if at == 0 { count - 1 } else { at - 1 }
+}
+
+// The tires hold in a bend while v² ≤ a·r. The radii are 20, 60, 100 and 140 m.
+pub spec fn holds_the_road(car: Car, step: Step, squared: Int) -> Bool {
+  match step.piece {
+    :bend(_, :tight) => squared <= car.grip * 2000
+    :bend(_, :medium) => squared <= car.grip * 6000
+    :bend(_, :fast) => squared <= car.grip * 10_000
+    :bend(_, :sweeping) => squared <= car.grip * 14_000
+    else => true
+  }
+}
+
+// The brakes can absorb the energy that the car has to lose, with what it gains from a descent.
+pub spec fn can_brake(car: Car, step: Step, entry: Int, exit: Int) -> Bool {
+  match step.piece {
+    :straight(_) => entry - exit <= 2 * car.brakes * 1000
+    :bend(_, _) => entry - exit <= 2 * car.brakes * 1047
+    :ramp(:up, _) => entry - exit - 2 * 981 * 75 <= 2 * car.brakes * 1002
+    :ramp(:down, _) => entry - exit + 2 * 981 * 75 <= 2 * car.brakes * 1002
+  }
+}
+
+// Each step is driven safely, and the last one leads into the first.
+pub spec fn is_drivable(car: Car, steps: [Step], squared: [Int]) -> Bool {
+  squared.size == steps.size and every i in 0..steps.size {
+    exit = if i == steps.size - 1 { squared[0] } else { squared[i + 1] }
+    holds_the_road(car, steps[i], squared[i])
+      and holds_the_road(car, steps[i], exit)
+      and can_brake(car, steps[i], squared[i], exit)
+  }
+}
+
+// Returns the squared speed at the start of each step. An open track is treated as a lap with a
+// stop at the line, so the car starts from rest and stops where the road ends.
+pub fn estimate(car: Car, steps: [Step], is_closed: Bool) -> List<Int> {
+  claim is_drivable(car, steps, result)
+
+  // On a circuit, the car is never slower than in the tightest kind of bend.
+  claim if is_closed {
+    every squared in result { squared >= car.grip * 2000 }
+  }
+
+  claim if not is_closed and steps.size > 0 { result[0] == 0 }
+
+  var squared = joint_limits(car, steps)
+  if steps.is_empty() { return squared }
+  if not is_closed { squared[0] = 0 }
+
+  // Nothing can lower the speed at the slowest joint, so one lap each way from there settles all
+  // the others, wherever the start line is.
+  slowest = squared.find_min_by(limit => limit) else panic("there's a step")
+  limit_by_throttle(car, steps, slowest, edit squared)
+  limit_by_brakes(car, steps, slowest, edit squared)
+  squared
+}
+
+fn joint_limits(car: Car, steps: [Step]) -> List<Int> {
+  List.filled_by(steps.size, at => {
+    min(car.limit(steps[previous(at, steps.size)]), car.limit(steps[at]))
+  })
+}
+
+fn limit_by_throttle(car: Car, steps: [Step], slowest: Size, edit squared: List<Int>) {
+  proved require slowest < squared.size == steps.size
+  proved require every each in squared { squared[slowest] <= each }
+  claim squared.size == steps.size
+  claim every i in 0..steps.size { (old squared)[slowest] <= squared[i] <= (old squared)[i] }
+
+  var at: Int = slowest
+  for _ in 0..steps.size {
+    invariant 0 <= at < squared.size == steps.size
+    invariant every i in 0..steps.size { (old squared)[slowest] <= squared[i] <= (old squared)[i] }
+
+    ahead = next(at, steps.size)
+    squared[ahead] = min(squared[ahead], car.accelerated(steps[at], squared[at]))
+    at = ahead
+  }
+}
+
+fn limit_by_brakes(car: Car, steps: [Step], slowest: Size, edit squared: List<Int>) {
+  proved require slowest < squared.size == steps.size
+  proved require every each in squared { squared[slowest] <= each }
+  claim squared.size == steps.size
+  claim every i in 0..steps.size { (old squared)[slowest] <= squared[i] <= (old squared)[i] }
+  claim every i in 0..steps.size {
+    can_brake(car, steps[i], squared[i], squared[next(i, steps.size)])
+  }
+
+  count = steps.size
+  for offset in reverse 0..count {
+    invariant squared.size == count
+    invariant every i in 0..count { (old squared)[slowest] <= squared[i] <= (old squared)[i] }
+    invariant every i in 0..count {
+      if (if i < slowest { i + count } else { i }) >= slowest + offset {
+        can_brake(car, steps[i], squared[i], squared[next(i, count)])
+      }
+    }
+
+    at = if slowest + offset < count { slowest + offset } else { slowest + offset - count }
+    squared[at] = min(squared[at], squared[next(at, count)] + car.braking(steps[at]))
+  }
+}
+
+// This rounds down, so that a speed that's shown is never above a limit either.
+pub fn km_per_hour(squared: Int) -> Int { squared.isqrt() * 36 / 1000 }
+
+pub fn lap_seconds(steps: [Step], squared: [Int]) -> F64 {
+  var seconds = 0.0
+  for at, step in steps {
+    mean_speed = (F64(squared[at]).sqrt() + F64(squared[next(at, steps.size)]).sqrt()) / 2.0
+    seconds += F64(step.length()) / mean_speed
+  }
+
+  seconds
+}
