@@ -39,3 +39,16 @@ pub fn Piece.label(self) -> Text {
     :ramp(slope, length) => "ramp {slope.name} {length * level_meters} m"
   }
 }
+
+pub fn Piece.mirrored(self) -> Piece {
+  if self is :bend(side, curve) { :bend(side.opposite, curve) } else { self }
+}
+
+// Makes it longer or wider by so many sizes. Returns none if there's no such piece.
+pub fn Piece.resized(self, change: Int) -> Piece? {
+  match self {
+    :straight(length) => Piece.straight(try Length.of(length + change))
+    :bend(side, curve) => Piece.bend(side, try Curve.all.get(Int(curve) + change))
+    :ramp(slope, length) => Piece.ramp(slope, try Length.of(length + change))
+  }
+}

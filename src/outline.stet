@@ -1,0 +1,209 @@
+// The track as its designer thinks of it: pieces inside named sections, which can nest.
+//
+// It's kept as it's shown, as rows with depths. A row's *block* is that row and all that's inside
+// it.
+import ./piece { Piece }
+
+pub data Section { name: Text, is_folded: Bool = false }
+pub type Entry = piece(Piece) | section(Section)
+pub data Row { depth: Size, entry: Entry }
+
+pub type Outline { pub readonly rows: List<Row> = [] }
+  where is_well_nested(rows), "a row is deeper than the section above it allows"
+
+fn is_well_nested(rows: [Row]) -> Bool {
+  var deepest = 0
+  for row in rows {
+    if row.depth > deepest { return false }
+    deepest = if row.entry is :section(_) { row.depth + 1 } else { row.depth }
+  }
+
+  true
+}
+
+fn Outline.of_rows(take rows: List<Row>) -> Outline {
+  // allow(slow-guard): each edit is one key press, and copies the rows anyway.
+  Outline { rows }
+}
+
+pub fn Outline.of(pieces: [Piece]) -> Outline {
+  Outline.of_rows(pieces.map(piece => Row { depth: 0, entry: :piece(piece) }))
+}
+
+pub fn Outline.section(name: Str, pieces: [Piece]) -> Outline {
+  heading = Row { depth: 0, entry: :section(Section { name }) }
+  Outline.of_rows([heading] + indented(Outline.of(pieces).rows, 1))
+}
+
+pub fn pieces_in(rows: [Row]) -> List<Piece> {
+  rows.filter_map(row => if row.entry is :piece(piece) { piece } else { none })
+}
+
+// Returns the position after the block that begins at `at`.
+pub fn Outline.block_end(self, at: Size) -> Size {
+  require at < @rows.size
+  claim at < result <= @rows.size
+
+  var end = at + 1
+  while end < @rows.size and @rows[end].depth > @rows[at].depth { end += 1 }
+  end
+}
+
+pub fn Outline.parent(self, at: Size) -> Size? {
+  @rows[..at].find_last_where(row => row.depth < @rows[at].depth)
+}
+
+fn Outline.previous_sibling(self, at: Size) -> Size? {
+  above = try @rows[..at].find_last_where(row => row.depth <= @rows[at].depth)
+  if @rows[above].depth == @rows[at].depth { above } else { none }
+}
+
+fn indented(rows: [Row], change: Int) -> List<Row> {
+  claim entries(result) == entries(rows)
+
+  rows.map(row => Row { ..row, depth: row.depth + change })
+}
+
+// Adds rows at the top of the section at `at` if that's unfolded, and otherwise after the block
+// there. Returns the position of the first.
+pub fn Outline.add_below(edit self, at: Size, more: Outline) -> Size {
+  row = @rows.get(at) else return @append(more)
+  if row.entry is :section(section) and not section.is_folded {
+    return @insert(at + 1, indented(more.rows, row.depth + 1))
+  }
+
+  @insert(@block_end(at), indented(more.rows, row.depth))
+}
+
+pub fn Outline.append(edit self, more: Outline) -> Size { @insert(@rows.size, more.rows) }
+
+pub fn Outline.duplicate(edit self, at: Size) -> Size {
+  end = @block_end(at)
+  @insert(end, copy @rows[at..end])
+}
+
+fn Outline.insert(edit self, at: Size, rows: [Row]) -> Size {
+  self = Outline.of_rows(@rows[..at] + rows + @rows[at..])
+  at
+}
+
+pub fn Outline.remove(edit self, at: Size) {
+  self = Outline.of_rows(@rows[..at] + @rows[@block_end(at)..])
+}
+
+spec fn entries(rows: [Row]) -> [Entry] { rows.map(row => row.entry) }
+
+// Exchanges the rows from `first` to `middle` with those from there to `end`.
+fn exchanged(rows: [Row], first: Size, middle: Size, end: Size) -> List<Row> {
+  require first <= middle <= end <= rows.size
+  claim is_permutation(entries(result), entries(rows))
+
+  rows[..first] + rows[middle..end] + rows[first..middle] + rows[end..]
+}
+
+fn with_indent(rows: [Row], first: Size, end: Size, change: Int) -> List<Row> {
+  require first <= end <= rows.size
+  claim entries(result) == entries(rows)
+
+  rows[..first] + indented(rows[first..end], change) + rows[end..]
+}
+
+// The four moves return the block's new position, or none if it has nowhere to go.
+pub fn Outline.move_up(edit self, at: Size) -> Size? {
+  claim is_permutation(entries(@rows), entries(old @rows))
+
+  above = try @previous_sibling(at)
+  self = Outline.of_rows(exchanged(@rows, above, at, @block_end(at)))
+  above
+}
+
+pub fn Outline.move_down(edit self, at: Size) -> Size? {
+  claim is_permutation(entries(@rows), entries(old @rows))
+
+  below = @block_end(at)
+  if @rows.get(below)?.depth != @rows[at].depth { return none }
+  end = @block_end(below)
+  self = Outline.of_rows(exchanged(@rows, at, below, end))
+  at + end - below
+}
+
+// Makes the block the last thing in the section above it.
+pub fn Outline.move_in(edit self, at: Size) -> Size? {
+  claim entries(@rows) == entries(old @rows)
+
+  if @rows[try @previous_sibling(at)].entry is not :section(_) { return none }
+  self = Outline.of_rows(with_indent(@rows, at, @block_end(at), 1))
+  at
+}
+
+// Takes the block out of its section, and puts it just after that.
+pub fn Outline.move_out(edit self, at: Size) -> Size? {
+  claim is_permutation(entries(@rows), entries(old @rows))
+
+  section_end = @block_end(try @parent(at))
+  end = @block_end(at)
+  self = Outline.of_rows(exchanged(with_indent(@rows, at, end, -1), at, end, section_end))
+  at + section_end - end
+}
+
+// Puts a new section around the block.
+pub fn Outline.group(edit self, at: Size, name: Str) {
+  claim entries(@rows)
+    == entries(old @rows)[..at] + [:section(Section { name })] + entries(old @rows)[at..]
+
+  var rows = with_indent(@rows, at, @block_end(at), 1)
+  rows.insert(at, Row { depth: @rows[at].depth, entry: :section(Section { name }) })
+  self = Outline.of_rows(rows)
+}
+
+// Removes a section's heading, and keeps what was inside.
+pub fn Outline.ungroup(edit self, at: Size) {
+  require @rows[at].entry is :section(_)
+  claim entries(@rows) == entries(old @rows)[..at] + entries(old @rows)[at + 1..]
+
+  var rows = with_indent(@rows, at + 1, @block_end(at), -1)
+  rows.remove(at)
+  self = Outline.of_rows(rows)
+}
+
+pub fn Outline.mirror(edit self, at: Size) {
+  var rows = copy @rows
+  for edit row in rows[at..@block_end(at)] {
+    if row.entry is :piece(piece) { row.entry = :piece(piece.mirrored()) }
+  }
+
+  self = Outline.of_rows(rows)
+}
+
+// Replaces a piece with a piece, or a section's heading with a heading.
+pub fn Outline.replace(edit self, at: Size, take entry: Entry) {
+  require (entry is :piece(_)) == (@rows[at].entry is :piece(_))
+
+  var rows = copy @rows
+  rows[at].entry = entry
+  self = Outline.of_rows(rows)
+}
+
+// Returns the positions of the rows that aren't inside a folded section.
+pub fn Outline.visible_rows(self) -> List<Size> {
+  var visible = List<Size>(), at: Size = 0
+  while at < @rows.size {
+    visible.push(at)
+    is_folded = @rows[at].entry is :section(section) and section.is_folded
+    at = if is_folded { @block_end(at) } else { at + 1 }
+  }
+
+  visible
+}
+
+// Unfolds each section that this row is in.
+pub fn Outline.unfold_around(edit self, at: Size) {
+  var inner = at
+  while @parent(inner) is some(outer) {
+    if @rows[outer].entry is :section(section) and section.is_folded {
+      @replace(outer, :section(Section { ..section, is_folded: false }))
+    }
+
+    inner = outer
+  }
+}
