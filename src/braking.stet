@@ -1,0 +1,81 @@
+// Reads a lap's speeds for where the car brakes, and where one car might pass another.
+import ./speed { Step, km_per_hour, next, previous }
+
+// `hold` is a bend that's taken at a steady speed.
+pub type Effort = throttle | hold | brake
+
+// An unbroken run of braking steps, which may cross the start line. It begins at step `first`.
+// `run_up_meters` is how far the car was at full throttle just before.
+pub data Zone {
+  first: Size,
+  meters: Int,
+  run_up_meters: Int,
+  entry_km_per_hour: Int,
+  exit_km_per_hour: Int,
+}
+
+// Passing takes a long run to draw alongside, and a heavy stop in which to outbrake the other car.
+const passing_run_up_meters = 200
+const passing_percent_shed = 30
+
+// The stop at the end of an open track leads to no bend, so it isn't a place to pass.
+pub fn Zone.is_passing_place(self) -> Bool {
+  shed = @entry_km_per_hour - @exit_km_per_hour
+  @run_up_meters >= passing_run_up_meters
+    and shed * 100 >= @entry_km_per_hour * passing_percent_shed
+    and @exit_km_per_hour > 0
+}
+
+pub fn Zone.label(self) -> Text {
+  "{@entry_km_per_hour} to {@exit_km_per_hour} km/h in {@meters} m"
+}
+
+// Returns what the car does in each step.
+pub fn efforts(steps: [Step], squared: [Int]) -> List<Effort> {
+  claim result.size == steps.size
+  claim every i in 0..steps.size {
+    (result[i] == :brake) == (squared[if i == steps.size - 1 { 0 } else { i + 1 }] < squared[i])
+  }
+
+  List.filled_by(steps.size, at => {
+    change = squared[next(at, steps.size)] - squared[at]
+    if change < 0 { return Effort.brake }
+    if change == 0 and steps[at].piece is :bend(_, _) { :hold } else { :throttle }
+  })
+}
+
+// Returns the zones in the order that they begin.
+pub fn zones(steps: [Step], squared: [Int]) -> List<Zone> {
+  effort = efforts(steps, squared)
+  var found = List<Zone>()
+  for at in 0..steps.size {
+    if effort[at] == :brake and effort[previous(at, steps.size)] != :brake {
+      found.push(zone_from(at, steps, squared, effort))
+    }
+  }
+
+  found
+}
+
+// Both loops end, since the step at `first` is a braking step and the one before it isn't.
+fn zone_from(first: Size, steps: [Step], squared: [Int], effort: [Effort]) -> Zone {
+  var end: Int = first, length = 0
+  while effort[end] == :brake {
+    length += steps[end].length()
+    end = next(end, steps.size)
+  }
+
+  var before = previous(first, steps.size), run_up = 0
+  while effort[before] == :throttle {
+    run_up += steps[before].length()
+    before = previous(before, steps.size)
+  }
+
+  Zone {
+    first,
+    meters: length / 100,
+    run_up_meters: run_up / 100,
+    entry_km_per_hour: km_per_hour(squared[first]),
+    exit_km_per_hour: km_per_hour(squared[end]),
+  }
+}
