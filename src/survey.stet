@@ -1,0 +1,144 @@
+// All that's worked out from a list of pieces. The screen and the export both draw from this.
+import math { pi }
+import ./braking { Effort, Zone }
+import ./crossing { Crossing, Square, Tile }
+import ./piece { Piece, square_meters }
+import ./pose { Pose }
+import ./speed { Car, Step }
+
+// A place on the ground, in meters east and north of the middle of the first square.
+pub data Point { x: F64, y: F64 }
+
+pub type Survey {
+  pub readonly pieces: List<Piece>,
+  pub readonly car: Car,
+  pub readonly end: Pose,
+  pub readonly is_closed: Bool,
+  pub readonly tiles: List<Tile>,
+  pub readonly crossings: List<Crossing>,  // One for each tile.
+  pub readonly steps: List<Step>,
+  pub readonly squared_speeds: List<Int>,  // One for each step.
+  pub readonly efforts: List<Effort>,      // One for each step.
+  pub readonly zones: List<Zone>,
+  pub readonly line: List<Point>,  // Where each step begins, and then where the last one ends.
+}
+  claim @is_closed == pose.is_closed(@pieces)
+  claim @tiles == crossing.tiles(pose.start, @pieces)
+  claim @crossings.size == @tiles.size
+  claim every i in 0..@tiles.size {
+    (@crossings[i] == :clash) == any j in 0..@tiles.size { crossing.collide(@tiles, i, j) }
+  }
+  claim @steps == speed.steps(@pieces)
+  claim speed.is_drivable(@car, @steps, @squared_speeds)
+
+pub fn Survey.of(pieces: [Piece], car: Car) -> Survey {
+  claim result.pieces == pieces and result.car == car
+
+  is_closed = pose.is_closed(pieces)
+  tiles = crossing.tiles(pose.start, pieces)
+  steps = speed.steps(pieces)
+  squared_speeds = speed.estimate(car, steps, is_closed)
+  Survey {
+    pieces,
+    car,
+    end: pose.start.after_all(pieces),
+    is_closed,
+    tiles,
+    crossings: crossing.find(tiles),
+    steps,
+    squared_speeds,
+    efforts: braking.efforts(steps, squared_speeds),
+    zones: braking.zones(steps, squared_speeds),
+    line: center_line(pieces),
+  }
+}
+
+fn center_line(pieces: [Piece]) -> List<Point> {
+  var line = List<Point>(), joint = pose.start
+  for piece in pieces {
+    count = speed.step_count(piece)
+    for part in 0..count { line.push(point_along(joint, piece, F64(part) / F64(count))) }
+    joint = joint.after(piece)
+  }
+
+  line.push(point_from(joint, 0.0, 0.0))
+  line
+}
+
+fn point_along(joint: Pose, piece: Piece, share: F64) -> Point {
+  match piece {
+    :straight(length) | :ramp(_, length) =>
+      point_from(joint, F64(length * square_meters) * share, 0.0)
+    :bend(side, curve) => {
+      (radius, angle) = (F64(curve.radius_meters()), share * pi / 2.0)
+      point_from(joint, radius * angle.sin(), F64(side.sign) * radius * (1.0 - angle.cos()))
+    }
+  }
+}
+
+// Goes so many meters ahead and to the left from a joint, which is on the near edge of its square.
+fn point_from(joint: Pose, ahead: F64, across: F64) -> Point {
+  middle = center_of(Square { x: joint.x, y: joint.y })
+  forward = ahead - F64(square_meters) / 2.0
+  Point {
+    x: middle.x + forward * F64(joint.heading.x) + across * F64(joint.heading.left.x),
+    y: middle.y + forward * F64(joint.heading.y) + across * F64(joint.heading.left.y),
+  }
+}
+
+pub fn center_of(square: Square) -> Point {
+  Point { x: F64(square.x * square_meters), y: F64(square.y * square_meters) }
+}
+
+// Returns each square that has a crossing of this kind, once.
+pub fn Survey.squares_with(self, kind: Crossing) -> Set<Square> {
+  claim every i in 0..@tiles.size {
+    if @crossings[i] == kind { result.has(@tiles[i].square) }
+  }
+
+  var squares = Set<Square>()
+  for at, tile in @tiles {
+    invariant every i in 0..at {
+      if @crossings[i] == kind { squares.has(@tiles[i].square) }
+    }
+
+    if @crossings[at] == kind { squares.add(tile.square) }
+  }
+
+  squares
+}
+
+// Returns the range of steps that belong to the pieces from `first` up to `end`.
+pub fn Survey.steps_of(self, first: Int, end: Int) -> (Size, Size) {
+  (
+    @steps.partition_point(step => step.position < first),
+    @steps.partition_point(step => step.position < end),
+  )
+}
+
+pub fn Survey.has_clash_in(self, first: Int, end: Int) -> Bool {
+  from = @tiles.partition_point(tile => tile.piece < first)
+  @crossings[from..@tiles.partition_point(tile => tile.piece < end)].has(:clash)
+}
+
+// The distance from the start line to a step.
+pub fn Survey.meters_to(self, step: Size) -> Int { @steps[..step].sum(each => each.length()) / 100 }
+
+pub fn Survey.passing_places(self) -> List<Zone> { @zones.filter(zone => zone.is_passing_place()) }
+
+pub fn Survey.closure_text(self) -> Text {
+  if @pieces.is_empty() { return "No track yet" }
+  if @is_closed { "Closed" } else { "Open: the start is {@end.gap_text()}" }
+}
+
+// This is none if every crossing has enough headroom.
+pub fn Survey.clash_text(self) -> Text? {
+  count = @squares_with(:clash).size
+  if count == 0 { none } else { "no headroom in {count.with_noun("square", "squares")}" }
+}
+
+pub fn Survey.lap_text(self) -> Text {
+  seconds = speed.lap_seconds(@steps, @squared_speeds).to_fixed(1)
+  passing = @passing_places().size.with_noun("passing place", "passing places")
+  "{@meters_to(@steps.size).with_commas()} m in {seconds} s, {passing}"
+}
