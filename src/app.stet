@@ -1,8 +1,7 @@
-// The state of the editor, and what the designer can do to it.
-import ./piece { Piece }
+// The state of the interface.
+import ./design { Design }
+import ./editor { Editor }
 
-pub type App { pub readonly pieces: List<Piece> = [] }
+pub data App { editor: Editor }
 
-pub fn App.new() -> App { App {} }
-
-pub fn App.add(edit self, piece: Piece) { @pieces.push(piece) }
+pub fn App.new(take design: Design) -> App { App { editor: Editor.new(design) } }

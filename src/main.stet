@@ -5,6 +5,7 @@ import screen_io { ScreenIo }
 import terminal
 import extra/term_ui as ui
 import ./app { App }
+import ./design { Design }
 import ./view
 
 // Designs a race circuit from straights, bends and ramps.
@@ -28,7 +29,7 @@ fn run_on_screen(edit app: App) -> ui.Ending {
 
 fn main() -> u8 {
   _ = cli.read<Options>("circuit") catch e { return cli.report(e) }
-  var app = App.new()
+  var app = App.new(Design {})
   ending = run_on_screen(edit app) catch e {
     return io.report(1, "circuit: can't use the terminal: {e}")
   }

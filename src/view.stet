@@ -1,8 +1,8 @@
 // What the screen shows, and what each key does.
 import extra/term_ui as ui
 import ./app { App }
+import ./outline { Outline }
 import ./piece { Piece }
-import ./pose
 
 const piece_keys: List<(Char, Piece)> = [
   ('s', :straight(2)),
@@ -13,17 +13,17 @@ const piece_keys: List<(Char, Piece)> = [
 ]
 
 pub fn show(edit app: App) {
-  ui.panel("Sequence", height: :fill, () => for piece in app.pieces { ui.label(piece.label()) })
-  ui.label(closure_text(app.pieces))
+  ui.panel(
+    "Sequence",
+    height: :fill,
+    () => for piece in app.editor.survey.pieces { ui.label(piece.label()) },
+  )
+  ui.label(app.editor.survey.closure_text())
   for (key, piece) in piece_keys {
-    if ui.is_pressed(:char(key)) { app.add(piece) }
+    if ui.is_pressed(:char(key)) {
+      app.editor.apply(:add(Outline.of([piece]))) catch _ { panic("adding is never refused") }
+    }
   }
 
   if ui.is_pressed(:char('q')) { ui.quit() }
-}
-
-fn closure_text(pieces: [Piece]) -> Text {
-  if pieces.is_empty() { return "No track yet" }
-  if pose.is_closed(pieces) { return "Closed" }
-  "Open: the start is {pose.start.after_all(pieces).gap_text()}"
 }

@@ -1,0 +1,145 @@
+// A design while it's being edited, with its selection and its history. There are no ports here.
+import ./design { Design }
+import ./outline { Outline, Row, Section }
+import ./speed { Car }
+import ./survey { Survey }
+
+// Most changes apply to the selected row, and to all that's inside it.
+pub type Change =
+  | add(Outline)
+  | next_car
+  | duplicate
+  | remove
+  | move_up
+  | move_down
+  | move_in
+  | move_out
+  | group(Text)
+  | ungroup
+  | rename(Text)
+  | mirror
+  | resize(Int)
+
+pub table Refusal | message: Str {
+  empty           | "There's no track yet."
+  at_edge         | "It can't move further in its section. Press < to take it out."
+  no_section      | "There's no section just above it. Press g to make one."
+  not_nested      | "It isn't inside a section."
+  needs_section   | "Select a section for that."
+  needs_piece     | "Select a piece for that."
+  no_such_size    | "There's no such size of this piece."
+  nothing_to_undo | "There's nothing to undo."
+  nothing_to_redo | "There's nothing to redo."
+}
+
+// `selected` is a row's position, or 0 if there are no rows.
+data Version { design: Design, selected: Size }
+
+// The screen copies its state at each key, so the large parts are Frozen.
+pub type Editor {
+  pub readonly design: Frozen<Design>,
+  pub readonly selected: Size,
+  pub readonly survey: Frozen<Survey>,
+  past: List<Frozen<Version>> = [],
+  future: List<Frozen<Version>> = [],
+}
+  // What's drawn is never out of date.
+  claim @survey.pieces == @design.pieces() and @survey.car == @design.car
+
+pub fn Editor.new(take design: Design) -> Editor {
+  survey = Survey.of(design.pieces(), design.car)
+  Editor { design: Frozen.of(design), selected: 0, survey: Frozen.of(survey) }
+}
+
+pub fn Editor.selected_row(self) -> Row? { @design.outline.rows.get(@selected) }
+
+pub fn Editor.select(edit self, row: Size) {
+  require row < @design.outline.rows.size
+
+  @selected = row
+}
+
+// Returns the range of pieces in a row's block.
+pub fn Editor.pieces_of(self, row: Size) -> (Size, Size) {
+  rows = @design.outline.rows
+  first = rows[..row].count(each => each.entry is :piece(_))
+  (first, first + rows[row..@design.outline.block_end(row)].count(each => each.entry is :piece(_)))
+}
+
+pub fn Editor.apply(edit self, change: Change) {
+  var version = @version()
+  version.apply(change)
+  if version.design == @design.value { return }
+  @past.push(Frozen.of(@version()))
+  @future.clear()
+  @show(version)
+}
+
+// Folding changes no piece, so it isn't a step in the history.
+pub fn Editor.toggle_fold(edit self) {
+  :section(section) = @selected_row()?.entry else fail Refusal.needs_section
+  var version = @version()
+  version.design.outline.replace(@selected, :section(Section {
+    ..section,
+    is_folded: not section.is_folded,
+  }))
+
+  @show(version)
+}
+
+pub fn Editor.undo(edit self) {
+  earlier = @past.pop() else fail Refusal.nothing_to_undo
+  @future.push(Frozen.of(@version()))
+  @show(earlier.value)
+}
+
+pub fn Editor.redo(edit self) {
+  later = @future.pop() else fail Refusal.nothing_to_redo
+  @past.push(Frozen.of(@version()))
+  @show(later.value)
+}
+
+fn Editor.version(self) -> Version { Version { design: @design.value, selected: @selected } }
+
+fn Editor.show(edit self, take version: Version) {
+  @survey = Frozen.of(Survey.of(version.design.pieces(), version.design.car))
+  @selected = version.selected
+  @design = Frozen.of(version.design)
+}
+
+fn Version.apply(edit self, change: Change) {
+  edit outline = @design.outline
+  at = @selected
+  if outline.rows.is_empty() and change is not :add(_) | :next_car { fail Refusal.empty }
+  match change {
+    :add(more) => @selected = outline.add_below(at, more)
+    :next_car => @design.car = Car.all[(Int(@design.car) + 1) % Car.all.size]
+    :duplicate => @selected = outline.duplicate(at)
+    :remove => {
+      outline.remove(at)
+      @selected = outline.visible_rows().last_where(row => row <= at) else 0
+    }
+    :move_up => @selected = outline.move_up(at) else fail Refusal.at_edge
+    :move_down => @selected = outline.move_down(at) else fail Refusal.at_edge
+    :move_in => {
+      @selected = outline.move_in(at) else fail Refusal.no_section
+      outline.unfold_around(@selected)
+    }
+    :move_out => @selected = outline.move_out(at) else fail Refusal.not_nested
+    :group(name) => outline.group(at, name)
+    :ungroup => {
+      if outline.rows[at].entry is not :section(_) { fail Refusal.needs_section }
+      outline.ungroup(at)
+      @selected = outline.visible_rows().last_where(row => row <= at) else 0
+    }
+    :rename(name) => {
+      :section(section) = outline.rows[at].entry else fail Refusal.needs_section
+      outline.replace(at, :section(Section { ..section, name }))
+    }
+    :mirror => outline.mirror(at)
+    :resize(sizes) => {
+      :piece(piece) = outline.rows[at].entry else fail Refusal.needs_piece
+      outline.replace(at, :piece(piece.resized(sizes) else fail Refusal.no_such_size))
+    }
+  }
+}

@@ -1,0 +1,107 @@
+import ./piece { Piece }
+import ./samples { ShortPiece, built, left, right }
+
+fn editing(pieces: [Piece]) -> Editor { Editor.new(Design { outline: Outline.of(pieces) }) }
+
+test "an edit swings everything after it" {
+  var editor = editing([left, :straight(3)])
+  expect (editor.survey.end.x, editor.survey.end.y) == (0, 4)
+  editor.apply(:mirror)
+  expect (editor.survey.end.x, editor.survey.end.y) == (0, -4)
+  editor.apply(:move_down)
+  expect editor.survey.pieces == [:straight(3), right] and editor.selected == 1
+}
+
+test "sizes stop at both ends" {
+  (piece, change) = each(
+    (left, -1),
+    (Piece.bend(:left, :sweeping), 1),
+    (Piece.straight(1), -1),
+    (Piece.ramp(:up, 50), 1),
+  )
+  var editor = editing([piece])
+  expect editor.apply(:resize(change)) fails Refusal.no_such_size
+  editor.apply(:resize(-change))
+  expect editor.survey.pieces != [piece]
+}
+
+test "a new edit ends what could be redone" {
+  var editor = editing([left])
+  editor.apply(:duplicate)
+  editor.undo()
+  editor.apply(:mirror)
+  expect editor.redo() fails Refusal.nothing_to_redo
+}
+
+test "mirroring a straight isn't a step to undo" {
+  var editor = editing([:straight(1)])
+  editor.apply(:mirror)
+  expect editor.undo() fails Refusal.nothing_to_undo
+}
+
+type Action =
+  | add(ShortPiece)
+  | add_section(ShortPiece)
+  | change(u8)
+  | select(u8)
+  | fold
+  | undo
+  | redo
+
+type Actions = List<Action> where it.size <= 60
+
+const changes: List<Change> = [
+  :next_car,
+  :duplicate,
+  :remove,
+  :move_up,
+  :move_down,
+  :move_in,
+  :move_out,
+  :group("G"),
+  :ungroup,
+  :rename("R"),
+  :mirror,
+  :resize(1),
+  :resize(-1),
+]
+
+fn act(edit editor: Editor, action: Action) {
+  visible = editor.design.outline.visible_rows()
+  match action {
+    :add(short) => editor.apply(:add(Outline.of(built([short]))))
+    :add_section(short) => editor.apply(:add(Outline.section("S", built([short, short]))))
+    :change(choice) => editor.apply(changes[choice % changes.size])
+    :select(choice) => if visible.size > 0 { editor.select(visible[choice % visible.size]) }
+    :fold => editor.toggle_fold()
+    :undo => editor.undo()
+    :redo => editor.redo()
+  }
+}
+
+test "the selection stays in sight, and a refusal changes nothing" (actions: Actions) {
+  var editor = editing([])
+  for action in actions {
+    before = copy editor
+    act(edit editor, action) catch _ { expect editor == before }
+    visible = editor.design.outline.visible_rows()
+    expect if visible.is_empty() { editor.selected == 0 } else { visible.has(editor.selected) }
+  }
+}
+
+test "every edit can be undone and redone" (actions: Actions) {
+  var editor = editing([])
+  for action in actions {
+    before = copy editor.design.value
+    act(edit editor, action) catch _ { continue }
+    after = copy editor.design.value
+    if action is :fold | :undo | :redo or after == before { continue }
+    editor.undo()
+    expect editor.design.value == before
+    editor.redo()
+    expect editor.design.value == after
+  }
+
+  for _ in 0..editor.past.size { editor.undo() }
+  expect editor.design.value == Design {}
+}
