@@ -30,8 +30,9 @@ pub fn Outline.of(pieces: [Piece]) -> Outline {
   Outline.of_rows(pieces.map(piece => Row { depth: 0, entry: :piece(piece) }))
 }
 
+// The section starts folded, so that the next piece is added after it.
 pub fn Outline.section(name: Str, pieces: [Piece]) -> Outline {
-  heading = Row { depth: 0, entry: :section(Section { name }) }
+  heading = Row { depth: 0, entry: :section(Section { name, is_folded: true }) }
   Outline.of_rows([heading] + indented(Outline.of(pieces).rows, 1))
 }
 

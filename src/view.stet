@@ -1,29 +1,133 @@
-// What the screen shows, and what each key does.
+// What the screen shows.
 import extra/term_ui as ui
+import extra/tui { Style }
 import ./app { App }
-import ./outline { Outline }
-import ./piece { Piece }
+import ./editor { Editor }
+import ./keys { Command }
+import ./outline { Row }
+import ./speed
+import ./survey { Survey }
 
-const piece_keys: List<(Char, Piece)> = [
-  ('s', :straight(2)),
-  ('l', :bend(:left, :medium)),
-  ('r', :bend(:right, :medium)),
-  ('u', :ramp(:up, 2)),
-  ('d', :ramp(:down, 2)),
-]
+const sequence_width = 40
+const alarm = Style { color: :red, bold: true }
 
 pub fn show(edit app: App) {
+  ui.intercept_keys(_ => {
+    app.notice.clear()
+    false
+  })
+
   ui.panel(
     "Sequence",
+    width: :fixed(sequence_width),
     height: :fill,
-    () => for piece in app.editor.survey.pieces { ui.label(piece.label()) },
+    () => sequence(edit app.editor),
   )
-  ui.label(app.editor.survey.closure_text())
-  for (key, piece) in piece_keys {
-    if ui.is_pressed(:char(key)) {
-      app.editor.apply(:add(Outline.of([piece]))) catch _ { panic("adding is never refused") }
-    }
+  status(app.editor.survey.value)
+  if app.notice.is_empty() {
+    ui.label("s l r u d add  +- size  JK move  m mirror  ? keys  q quit", style: Style {
+      dim: true,
+    })
+  } else {
+    ui.label(app.notice, style: Style { color: :yellow })
   }
 
-  if ui.is_pressed(:char('q')) { ui.quit() }
+  keys.handle(edit app)
+  match app.dialog {
+    none => {}
+    some(:help) => help_dialog(edit app)
+    some(:new_section) => name_dialog(edit app, "Name the new section")
+    some(:rename) => name_dialog(edit app, "Rename the section")
+  }
+}
+
+fn sequence(edit editor: Editor) {
+  visible = editor.design.outline.visible_rows()
+  if visible.is_empty() {
+    return ui.text("Press s for a straight, l or r for a bend, and u or d for a ramp.")
+  }
+
+  before = visible.find(editor.selected) else panic("the selection is never folded away")
+  after = ui.list("rows", visible.size, before, at => sequence_row(editor, visible[at]))
+  editor.select(visible[after])
+  if ui.is_pressed(:char('k')) and after > 0 { editor.select(visible[after - 1]) }
+  if ui.is_pressed(:char('j')) and after + 1 < visible.size { editor.select(visible[after + 1]) }
+}
+
+fn sequence_row(editor: Editor, at: Size) {
+  row = editor.design.outline.rows[at]
+  survey = editor.survey.value
+  (first_piece, end_piece) = editor.pieces_of(at)
+  (first, end) = survey.steps_of(first_piece, end_piece)
+  ui.row(gap: 1, () => {
+    ui.label(row_title(row), style: Style { bold: row.entry is :section(_) }, width: :fill)
+    if survey.has_clash_in(first_piece, end_piece) { ui.label("X", style: alarm) }
+    if survey.efforts[first..end].has(:brake) { ui.label("brake", style: Style { color: :red }) }
+    ui.label(speed_change(survey, first, end), align: :right, width: :fixed(7))
+  })
+}
+
+// Past this depth a row shows its depth as a number, which leaves room for its title.
+const deepest_indent = 4
+
+fn row_title(row: Row) -> Text {
+  indent = if row.depth > deepest_indent {
+    "{row.depth}› ".pad_start(2 * deepest_indent + 2)
+  } else {
+    "  ".repeat(row.depth)
+  }
+
+  match row.entry {
+    :piece(piece) => "{indent}{piece.label()}"
+    :section(section) => "{indent}{if section.is_folded { "▸" } else { "▾" }} {section.name}"
+  }
+}
+
+// The speeds on entering and leaving a range of steps, in km/h.
+fn speed_change(survey: Survey, first: Size, end: Size) -> Text {
+  if first == end { return "" }
+  entry = speed.km_per_hour(survey.squared_speeds[first])
+  exit = speed.km_per_hour(survey.squared_speeds[speed.next(end - 1, survey.steps.size)])
+  "{entry}→{"{exit}".pad_end(3)}"
+}
+
+fn status(survey: Survey) {
+  color: tui.Color = if survey.is_closed { :green } else { :yellow }
+  ui.label(survey.closure_text(), style: Style { color, bold: true })
+  ui.row(gap: 2, () => {
+    if survey.clash_text() is some(clashes) { ui.label("X {clashes}", style: alarm) }
+    ui.label("{survey.car.name} car: {survey.lap_text()}", width: :fill)
+  })
+}
+
+fn name_dialog(edit app: App, title: Str) {
+  ui.dialog("name", title, () => {
+    if ui.text_input("name", edit app.typed_name, placeholder: "Back straight") {
+      app.accept_name()
+    }
+
+    if ui.is_pressed(:escape) { app.dialog = none }
+    ui.label("Enter accepts, Esc cancels", style: Style { dim: true })
+  })
+}
+
+fn help_dialog(edit app: App) {
+  ui.dialog("help", "Keys", width: :fixed(70), () => {
+    ui.row(
+      () => for commands in Command.all.chunks(Command.all.size.ceil_div(2)) {
+        ui.column(
+          width: :fill,
+          () => for command in commands { ui.label(" {command.key}  {command.title}") },
+        )
+      }
+    )
+
+    ui.separator()
+    ui.text(
+      "↑ ↓ or k j select a row. A change to a section applies to all that's in it. Rows show km/h on the way in and out. Esc closes this."
+    )
+    if ui.is_pressed(:escape) or ui.is_pressed(:char('?')) or ui.is_pressed(:char('q')) {
+      app.dialog = none
+    }
+  })
 }

@@ -1,12 +1,28 @@
 // A Session runs the view with no terminal.
 import ./design { Design }
 
-// Returns the text on the screen after these keys are typed.
-fn screen_after(keys: Str) -> Text {
+const up = "\x1b[A"
+const shift_up = "\x1b[1;2A"
+const escape = "\x1b"
+
+fn render(edit session: ui.Session, edit app: App) -> tui.Frame {
+  session.render((edit provider) => with ui.View = edit provider { show(edit app) })
+}
+
+fn frame_after(keys: Str) -> tui.Frame {
   var app = App.new(Design {}), session = ui.Session.new((80, 24))
-  session.send_keys(keys)
-  frame = session.render((edit provider) => with ui.View = edit provider { show(edit app) })
-  frame.text()
+  session.send_keys(keys, uses_alt: false)
+  render(edit session, edit app)
+}
+
+fn screen_after(keys: Str) -> Text { frame_after(keys).text() }
+
+// Returns the titles in the list, without the columns to their right.
+fn rows_after(keys: Str) -> List<Text> {
+  screen_after(keys).lines()[1..13].filter_map(line => {
+    title: Text = line.char_list()[1..23].map(char => "{char}").join("").trim_end()
+    if title.is_empty() { none } else { title }
+  })
 }
 
 test "the screen lists the pieces and measures the gap" {
@@ -16,3 +32,53 @@ test "the screen lists the pieces and measures the gap" {
 }
 
 test "an oval is closed" { expect screen_after("sllsll").contains("Closed") }
+
+test "a piece goes in below the selection, and can be moved" {
+  expect rows_after("sl{up}r") == ["straight 80 m", "medium right", "medium left"]
+  expect rows_after("sl{shift_up}") == ["medium left", "straight 80 m"]
+  expect rows_after("slkJ+k-") == ["tight left", "straight 120 m"]
+}
+
+test "sections are named, nested, mirrored and folded" {
+  expect rows_after("ulgTop\rkgClimb\rjj>k")
+    == ["▾ Climb", "  ramp up 6 m", "  ▾ Top", "    medium left"]
+  expect rows_after("hmf") == ["▾ Hairpin", "  tight right", "  tight right"]
+  expect rows_after("in 2\rs") == ["▸ Chicane 2", "straight 80 m"]
+}
+
+test "a name that's blank or canceled makes no section" {
+  expect screen_after("sg \r").contains("Name the new section")
+  expect rows_after("sgA{escape}") == ["straight 80 m"]
+}
+
+test "a row shows braking, speeds and missing headroom" {
+  expect ui.highlighted_text(frame_after("shs++++++++hs++++++kk")).words().list()
+    == ["straight", "400", "m", "brake", "58→58"]
+  expect ui.highlighted_text(frame_after("lllll")).contains(" X ")
+  expect screen_after("lllll").contains("X no headroom in 3 squares")
+}
+
+test "a refusal is explained until the next key" {
+  expect screen_after("x").contains("There's no track yet.")
+  expect not screen_after("xv").contains("There's no track yet.")
+  expect screen_after("xv").contains("formula car")
+}
+
+test "the help fits the screen, and no key has two jobs" {
+  screen = screen_after("?")
+  expect Command.all.all(command => screen.contains("{command.key}  {command.title}"))
+  expect Set.of(Command.all.map(command => command.key)).size == Command.all.size
+}
+
+type Choices = List<u8> where it.size <= 40
+
+test "any keys work at any size" (choices: Choices, columns: u8, rows: u8) {
+  var app = App.new(Design {}), session = ui.Session.new((columns % 120, rows % 40))
+  _ = render(edit session, edit app)
+  for choice in choices {
+    events = session.active_events()
+    session.send_event(events[choice % events.size])
+    _ = render(edit session, edit app)
+    if session.has_quit() { return }
+  }
+}
