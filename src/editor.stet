@@ -66,6 +66,10 @@ pub fn Editor.pieces_of(self, row: Size) -> (Size, Size) {
   (first, first + rows[row..@design.outline.block_end(row)].count(each => each.entry is :piece(_)))
 }
 
+pub fn Editor.selected_pieces(self) -> (Size, Size) {
+  if @design.outline.rows.is_empty() { (0, 0) } else { @pieces_of(@selected) }
+}
+
 pub fn Editor.apply(edit self, change: Change) {
   var version = @version()
   version.apply(change)

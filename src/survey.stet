@@ -21,6 +21,9 @@ pub type Survey {
   pub readonly efforts: List<Effort>,      // One for each step.
   pub readonly zones: List<Zone>,
   pub readonly line: List<Point>,  // Where each step begins, and then where the last one ends.
+  // The corners of a box around the road, with a margin.
+  pub readonly southwest: Point,
+  pub readonly northeast: Point,
 }
   claim @is_closed == pose.is_closed(@pieces)
   claim @tiles == crossing.tiles(pose.start, @pieces)
@@ -38,6 +41,8 @@ pub fn Survey.of(pieces: [Piece], car: Car) -> Survey {
   tiles = crossing.tiles(pose.start, pieces)
   steps = speed.steps(pieces)
   squared_speeds = speed.estimate(car, steps, is_closed)
+  line = center_line(pieces)
+  (southwest, northeast) = bounds(line)
   Survey {
     pieces,
     car,
@@ -49,7 +54,9 @@ pub fn Survey.of(pieces: [Piece], car: Car) -> Survey {
     squared_speeds,
     efforts: braking.efforts(steps, squared_speeds),
     zones: braking.zones(steps, squared_speeds),
-    line: center_line(pieces),
+    line,
+    southwest,
+    northeast,
   }
 }
 
@@ -63,6 +70,18 @@ fn center_line(pieces: [Piece]) -> List<Point> {
 
   line.push(point_from(joint, 0.0, 0.0))
   line
+}
+
+// Half a square's margin takes in the middle of every square that the road passes through.
+fn bounds(line: [Point]) -> (Point, Point) {
+  var low = line[0], high = line[0]
+  for point in line {
+    low = Point { x: min(low.x, point.x), y: min(low.y, point.y) }
+    high = Point { x: max(high.x, point.x), y: max(high.y, point.y) }
+  }
+
+  margin = F64(square_meters) / 2.0
+  (Point { x: low.x - margin, y: low.y - margin }, Point { x: high.x + margin, y: high.y + margin })
 }
 
 fn point_along(joint: Pose, piece: Piece, share: F64) -> Point {

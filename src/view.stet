@@ -4,11 +4,12 @@ import extra/tui { Style }
 import ./app { App }
 import ./editor { Editor }
 import ./keys { Command }
+import ./map
 import ./outline { Row }
 import ./speed
 import ./survey { Survey }
 
-const sequence_width = 40
+const sequence_width = 37
 const alarm = Style { color: :red, bold: true }
 
 pub fn show(edit app: App) {
@@ -17,12 +18,11 @@ pub fn show(edit app: App) {
     false
   })
 
-  ui.panel(
-    "Sequence",
-    width: :fixed(sequence_width),
-    height: :fill,
-    () => sequence(edit app.editor),
-  )
+  ui.row(height: :fill, () => {
+    ui.panel("Sequence", width: :fixed(sequence_width), () => sequence(edit app.editor))
+    map_panel(app.editor.survey.value, app.editor.selected_pieces())
+  })
+
   status(app.editor.survey.value)
   if app.notice.is_empty() {
     ui.label("s l r u d add  +- size  JK move  m mirror  ? keys  q quit", style: Style {
@@ -89,6 +89,14 @@ fn speed_change(survey: Survey, first: Size, end: Size) -> Text {
   entry = speed.km_per_hour(survey.squared_speeds[first])
   exit = speed.km_per_hour(survey.squared_speeds[speed.next(end - 1, survey.steps.size)])
   "{entry}→{"{exit}".pad_end(3)}"
+}
+
+// `selected` is a range of pieces.
+fn map_panel(survey: Survey, selected: (Size, Size)) {
+  ui.panel("Map", width: :fill, () => {
+    ui.canvas((edit frame) => map.draw(edit frame, survey, survey.steps_of(selected.0, selected.1)))
+    ui.styled_text(map.legend(), wraps: false)
+  })
 }
 
 fn status(survey: Survey) {

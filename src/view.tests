@@ -20,7 +20,7 @@ fn screen_after(keys: Str) -> Text { frame_after(keys).text() }
 // Returns the titles in the list, without the columns to their right.
 fn rows_after(keys: Str) -> List<Text> {
   screen_after(keys).lines()[1..13].filter_map(line => {
-    title: Text = line.char_list()[1..23].map(char => "{char}").join("").trim_end()
+    title: Text = line.char_list()[1..22].map(char => "{char}").join("").trim_end()
     if title.is_empty() { none } else { title }
   })
 }
@@ -81,4 +81,8 @@ test "any keys work at any size" (choices: Choices, columns: u8, rows: u8) {
     _ = render(edit session, edit app)
     if session.has_quit() { return }
   }
+}
+
+test "mirroring a bend swings the map round" {
+  expect screen_after("sls").contains("↑") and screen_after("slskm").contains("↓")
 }

@@ -1,0 +1,54 @@
+import ./piece { Piece }
+import ./samples { Sketch, built, left }
+
+fn drawn(pieces: [Piece], selected: (Size, Size) = (0, 0)) -> Frame {
+  var frame = Frame.new((36, 8))
+  draw(edit frame, Survey.of(pieces, :touring), selected)
+  frame
+}
+
+const bend = Piece.bend(:left, :fast)
+
+test "an oval is drawn with its start, a braking point and a passing place" {
+  frame = drawn([:straight(8), left, :straight(4), left, :straight(8), bend, bend])
+  expect frame.text().lines() == [
+    "       ⣀⠤⠤⠤⠤⠤⠤B⠤⠤⠤⠤⠤⠤⠤⠤⠤⠤⠤⠤⠤⠤⠤⠤⢄⡀",
+    "     ⡠⠊                         ⢱",
+    "   ⢠⠊                           ⢸",
+    "   ⡎                            B",
+    "   ⡇                            ⢸",
+    "   ⠘⢄                           ⢸",
+    "     ⠑⢄                         ⡸",
+    "       ⠉⠑⠒S⠒⠒⠒⠒⠒⠒⠒⠒⠒⠒⠒⠒P⠒⠒⠒⠒⠒⠒⠒⠒⠁",
+  ]
+}
+
+test "an open end points the way that it faces" {
+  expect drawn([:straight(2), bend]).text().contains("↑")
+}
+
+test "only the selected steps are highlighted" {
+  frame = drawn([:straight(4), left, :straight(2)], selected: (19, 23))
+  lit = frame.runs()
+    .flat_map(row => row.filter(run => run.style.background == selection_background))
+  expect 2 <= lit.size <= 3 and lit.all(run => run.text.char_count() == 1)
+}
+
+test "a bridge isn't drawn as a clash" {
+  text = drawn([:straight(5), left, :straight(1), left, :ramp(:up, 2), left, :straight(3)]).text()
+  expect text.contains("=") and not text.contains("X")
+}
+
+test "every clash has an X on it, however small the map" (sketch: Sketch, width: u8, height: u8) {
+  survey = Survey.of(built(sketch), :touring)
+  var frame = Frame.new((width % 60 + 1, height % 20 + 1))
+  draw(edit frame, survey, (0, survey.steps.size))
+  lines = frame.text().lines().map(line => line.char_list())
+  projection = Projection.new(survey, frame.columns, frame.rows)
+  for at, tile in survey.tiles {
+    (x, y) = projection.dot(center_of(tile.square))
+    if survey.crossings[at] == :clash { expect lines[y / 4][x / 2] == 'X' }
+  }
+
+  expect frame.text().contains("X") == survey.crossings.has(:clash)
+}
