@@ -2,10 +2,13 @@
 import extra/term_ui as ui
 import extra/tui { Style }
 import ./app { App }
+import ./chart
 import ./editor { Editor }
 import ./keys { Command }
 import ./map
 import ./outline { Row }
+import ./piece { level_meters }
+import ./pose
 import ./speed
 import ./survey { Survey }
 
@@ -23,6 +26,7 @@ pub fn show(edit app: App) {
     map_panel(app.editor.survey.value, app.editor.selected_pieces())
   })
 
+  speed_panel(app.editor.survey.value, app.editor.selected_pieces())
   status(app.editor.survey.value)
   if app.notice.is_empty() {
     ui.label("s l r u d add  +- size  JK move  m mirror  ? keys  q quit", style: Style {
@@ -50,8 +54,19 @@ fn sequence(edit editor: Editor) {
   before = visible.find(editor.selected) else panic("the selection is never folded away")
   after = ui.list("rows", visible.size, before, at => sequence_row(editor, visible[at]))
   editor.select(visible[after])
+  ui.label(selection_text(editor), style: Style { dim: true })
   if ui.is_pressed(:char('k')) and after > 0 { editor.select(visible[after - 1]) }
   if ui.is_pressed(:char('j')) and after + 1 < visible.size { editor.select(visible[after + 1]) }
+}
+
+// The map is flat, so this is where heights are read.
+fn selection_text(editor: Editor) -> Text {
+  survey = editor.survey.value
+  (first_piece, end_piece) = editor.selected_pieces()
+  (first, end) = survey.steps_of(first_piece, end_piece)
+  entry = pose.start.after_all(survey.pieces[..first_piece]).level * level_meters
+  exit = pose.start.after_all(survey.pieces[..end_piece]).level * level_meters
+  "{survey.meters_to(first)}–{survey.meters_to(end)} m, height {entry}→{exit} m"
 }
 
 fn sequence_row(editor: Editor, at: Size) {
@@ -96,6 +111,15 @@ fn map_panel(survey: Survey, selected: (Size, Size)) {
   ui.panel("Map", width: :fill, () => {
     ui.canvas((edit frame) => map.draw(edit frame, survey, survey.steps_of(selected.0, selected.1)))
     ui.styled_text(map.legend(), wraps: false)
+  })
+}
+
+fn speed_panel(survey: Survey, selected: (Size, Size)) {
+  fastest = speed.km_per_hour(survey.squared_speeds.max() else 0)
+  ui.panel("Speed, up to {fastest} km/h", height: :percent(25), () => {
+    ui.canvas(
+      (edit frame) => chart.draw(edit frame, survey, survey.steps_of(selected.0, selected.1))
+    )
   })
 }
 

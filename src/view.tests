@@ -86,3 +86,7 @@ test "any keys work at any size" (choices: Choices, columns: u8, rows: u8) {
 test "mirroring a bend swings the map round" {
   expect screen_after("sls").contains("↑") and screen_after("slskm").contains("↓")
 }
+
+test "the selection's place and height are shown" {
+  expect screen_after("suu").contains("160–240 m, height 6→12 m")
+}

@@ -1,0 +1,30 @@
+// Draws speed along the lap as bars, from the start line on the left. Full height is top speed.
+import extra/tui { Frame, Style }
+import ./map
+import ./survey { Survey }
+
+const eighths: [Str; 9] = [" ", "▁", "▂", "▃", "▄", "▅", "▆", "▇", "█"]
+
+// `selected` is a range of steps.
+pub fn draw(edit frame: Frame, survey: Survey, selected: (Size, Size)) {
+  count = survey.steps.size
+  if count == 0 { return }
+  for column in 0..frame.columns {
+    first = column * count / frame.columns
+    end = max((column + 1) * count / frame.columns, first + 1)
+
+    // A column that stands for several steps shows the slowest, and any braking.
+    slowest = survey.squared_speeds[first..end].min() else panic("it has a step")
+    effort = if survey.efforts[first..end].has(:brake) { :brake } else { survey.efforts[first] }
+    is_selected = max(first, selected.0) < min(end, selected.1)
+    style = Style {
+      color: map.effort_color(effort),
+      background: if is_selected { map.selection_background } else { :usual },
+    }
+
+    height = (slowest.isqrt() * 8 * frame.rows).ceil_div(survey.car.top_speed)
+    for row in 0..frame.rows {
+      frame.put(column, frame.rows - 1 - row, eighths[(height - 8 * row).clamp(0, 8)], style)
+    }
+  }
+}
