@@ -34,13 +34,15 @@ pub fn steps(pieces: [Piece]) -> List<Step> {
 }
 
 // This is rounded down, so that the car never counts on road that isn't there.
-pub fn Step.length(self) -> Int {
-  match @piece {
+pub fn step_length(piece: Piece) -> Int {
+  match piece {
     :straight(_) => 1000
     :ramp(_, _) => 1002
     :bend(_, _) => 1047
   }
 }
+
+pub fn Step.length(self) -> Int { step_length(@piece) }
 
 fn Step.rise(self) -> Int {
   if @piece is :ramp(slope, _) { 75 * slope.sign } else { 0 }

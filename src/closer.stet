@@ -1,0 +1,183 @@
+// Finds short runs of pieces that lead from the end of a track back to its start.
+//
+// A run is up to four bends, with a *leg* of straights and ramps before and after each. The search
+// tries each choice of bends, and solves for the legs' lengths. Four bends can face every way, so
+// any gap can be closed unless it takes too many pieces.
+import ./crossing { Square, Tile }
+import ./piece { Curve, Piece, Side, level_meters, max_length }
+import ./pose { Heading, Pose }
+import ./speed
+
+const max_bends = 4
+const max_pieces = 12
+const max_offers = 5
+
+// To get round something, two opposite legs can both be made this many squares longer.
+const detours = [1, 2, 4]
+
+// `has_clash` means that the run would add a crossing without enough headroom.
+pub data Offer { pieces: List<Piece>, meters: Int, has_clash: Bool }
+
+pub fn closes(track: [Piece], run: [Piece]) -> Bool { pose.is_closed(track + run) }
+
+// Returns the runs with the fewest pieces, and then the shortest. Runs with a clash are only
+// offered if no other was found. No two offers have the same bends.
+pub fn offers(track: [Piece]) -> List<Offer> {
+  claim every offer in result { closes(track, offer.pieces) }
+
+  end = pose.start.after_all(track)
+  runs = candidates(end)
+  occupied = crossing.tiles(pose.start, track).group_by(tile => tile.square)
+  var found = best(runs, false, run => is_clear(end, run, occupied))
+  if found.is_empty() { found = best(runs, true, _ => true) }
+  if not found.all(offer => closes(track, offer.pieces)) { panic("a run misses the start") }
+  found
+}
+
+fn best(runs: [List<Piece>], has_clash: Bool, is_wanted: fn([Piece]) -> Bool) -> List<Offer> {
+  var found = List<Offer>()
+  for run in runs {
+    if found.size == max_offers { break }
+    if found.any(offer => bends_in(offer.pieces) == bends_in(run)) or not is_wanted(run) {
+      continue
+    }
+
+    found.push(Offer { pieces: run, meters: length_of(run) / 100, has_clash })
+  }
+
+  found
+}
+
+fn bends_in(run: [Piece]) -> List<Piece> { run.filter(piece => piece is :bend(_, _)) }
+
+fn length_of(run: [Piece]) -> Int {
+  run.sum(piece => speed.step_count(piece) * speed.step_length(piece))
+}
+
+fn is_clear(from: Pose, run: [Piece], occupied: Map<Square, List<Tile>>) -> Bool {
+  tiles = crossing.tiles(from, run)
+  for tile in tiles {
+    others = occupied.get(tile.square) else continue
+    if not others.all(other => crossing.has_headroom(tile, other)) { return false }
+  }
+
+  not crossing.find(tiles).has(:clash)
+}
+
+// Returns every run that the search finds, the best first.
+fn candidates(from: Pose) -> List<List<Piece>> {
+  var runs = Set<List<Piece>>()
+  for bends in bend_choices() {
+    landing = from.after_all(bends)
+    if landing.heading != pose.start.heading { continue }
+    headings = List.filled_by(bends.size + 1, at => from.after_all(bends[..at]).heading)
+    for cruise in cruise_levels(from.level) {
+      ramp_squares = (cruise - from.level).abs() + cruise.abs()
+      for legs in leg_choices(headings, -landing.x, -landing.y, ramp_squares) {
+        if assemble(bends, legs, cruise - from.level, -cruise) is some(run) { runs.add(run) }
+      }
+    }
+  }
+
+  var sorted = runs.keys()
+  sorted.sort_by_int(run => length_of(run))
+  sorted.sort_by_int(run => run.size)
+  sorted
+}
+
+fn bend_choices() -> List<List<Piece>> {
+  bends = Side.all.flat_map(side => Curve.all.map(curve => Piece.bend(side, curve)))
+  var longest: List<List<Piece>> = [[]], all: List<List<Piece>> = [[]]
+  for _ in 0..max_bends {
+    longest = longest.flat_map(run => bends.map(bend => run + [bend]))
+    all.extend(longest)
+  }
+
+  all
+}
+
+// A run ramps to its *cruise level* at once, and from there to the start's level at the last
+// moment. So it can put its ramps first or last, or go over or under the road at either end.
+fn cruise_levels(level: Int) -> Set<Int> {
+  clearance = crossing.headroom_meters.ceil_div(level_meters)
+  Set.of([level, 0, clearance, -clearance, level + clearance, level - clearance])
+}
+
+// Returns ways to give each leg a length, so that together they go `east` and `north` squares, and
+// are at least `min_total` long.
+fn leg_choices(headings: [Heading], east: Int, north: Int, min_total: Int) -> List<List<Int>> {
+  var extras: List<Int> = [0] + detours
+  shortfall = min_total - east.abs() - north.abs()
+  if shortfall > 0 { extras.push_unique(shortfall.ceil_div(2)) }
+
+  var choices = List<List<Int>>()
+  north_south = axis_choices(headings.map(heading => heading.y), north, extras)
+  for across in axis_choices(headings.map(heading => heading.x), east, extras) {
+    for along in north_south {
+      legs = List.filled_by(headings.size, at => across[at] + along[at])
+      if legs.sum() >= min_total { choices.push(legs) }
+    }
+  }
+
+  choices
+}
+
+// The same for one axis, along which each leg points forward (1), back (-1) or not at all (0).
+fn axis_choices(signs: [Int], distance: Int, extras: [Int]) -> List<List<Int>> {
+  var choices = List<List<Int>>()
+  for extra in extras {
+    for forward in on_one_leg(signs, 1, max(distance, 0) + extra) {
+      for back in on_one_leg(signs, -1, max(-distance, 0) + extra) {
+        choices.push(List.filled_by(signs.size, at => forward[at] + back[at]))
+      }
+    }
+  }
+
+  choices
+}
+
+// Returns each way to give the whole length to one leg that has this sign.
+fn on_one_leg(signs: [Int], sign: Int, length: Int) -> List<List<Int>> {
+  if length == 0 { return [List.filled(signs.size, 0)] }
+  var choices = List<List<Int>>()
+  for leg, own in signs {
+    if own == sign {
+      choices.push(List.filled_by(signs.size, at => if at == leg { length } else { 0 }))
+    }
+  }
+
+  choices
+}
+
+// The legs' first squares rise by `first_rise` levels, and their last by `last_rise`. Returns none
+// if that doesn't make a short run.
+fn assemble(bends: [Piece], legs: [Int], first_rise: Int, last_rise: Int) -> List<Piece>? {
+  total = legs.sum()
+  if total > max_pieces * max_length { return none }
+
+  var run = List<Piece>(), done = 0
+  for at, length in legs {
+    first = (first_rise.abs() - done).clamp(0, length)
+    last = (done + length - (total - last_rise.abs())).clamp(0, length)
+    add_stretch(edit run, first, first_rise.sign())
+    add_stretch(edit run, length - first - last, 0)
+    add_stretch(edit run, last, last_rise.sign())
+    if at < bends.size { run.push(bends[at]) }
+    done += length
+  }
+
+  if 1 <= run.size <= max_pieces { run } else { none }
+}
+
+fn add_stretch(edit run: List<Piece>, squares: Int, rise: Int) {
+  for done in 0..squares by max_length {
+    length = min(squares - done, max_length)
+    run.push(
+      if rise == 0 {
+        :straight(length)
+      } else {
+        :ramp(if rise > 0 { :up } else { :down }, length)
+      }
+    )
+  }
+}
