@@ -1,9 +1,11 @@
 // The state of the interface: the editor, and whatever is being said or asked.
 import unicode
+import ./closing { Closing }
 import ./design { Design }
 import ./editor { Change, Editor, Refusal }
+import ./outline { Outline }
 
-pub type Dialog = help | new_section | rename
+pub type Dialog = help | new_section | rename | closing(Closing)
 
 pub data App {
   editor: Editor,
@@ -35,6 +37,17 @@ pub fn App.ask_for_new_name(edit self) {
 pub fn App.accept_name(edit self) {
   name: Text = unicode.trim(@typed_name)
   if name.is_empty() { return }
-  @apply(if @dialog == :rename { :rename(name) } else { :group(name) })
+  @apply(if @dialog is some(:rename) { :rename(name) } else { :group(name) })
   @dialog = none
+}
+
+pub fn App.offer_to_close(edit self) {
+  if @editor.survey.pieces.is_empty() { fail Refusal.empty }
+  if @editor.survey.is_closed { fail Refusal.already_closed }
+  @dialog = :closing(Closing.of(@editor.survey) else fail Refusal.too_far)
+}
+
+pub fn App.accept_offer(edit self) {
+  some(:closing(closing)) = @dialog.take() else panic("only the offers' panel accepts one")
+  @apply(:append(Outline.section("Closing run", closing.offers[closing.selected].pieces)))
 }

@@ -7,6 +7,7 @@ import ./survey { Survey }
 // Most changes apply to the selected row, and to all that's inside it.
 pub type Change =
   | add(Outline)
+  | append(Outline)
   | next_car
   | duplicate
   | remove
@@ -28,6 +29,8 @@ pub table Refusal | message: Str {
   needs_section   | "Select a section for that."
   needs_piece     | "Select a piece for that."
   no_such_size    | "There's no such size of this piece."
+  already_closed  | "The circuit is already closed."
+  too_far         | "The start is too far away for a short run."
   nothing_to_undo | "There's nothing to undo."
   nothing_to_redo | "There's nothing to redo."
 }
@@ -114,9 +117,13 @@ fn Editor.show(edit self, take version: Version) {
 fn Version.apply(edit self, change: Change) {
   edit outline = @design.outline
   at = @selected
-  if outline.rows.is_empty() and change is not :add(_) | :next_car { fail Refusal.empty }
+  if outline.rows.is_empty() and change is not :add(_) | :append(_) | :next_car {
+    fail Refusal.empty
+  }
+
   match change {
     :add(more) => @selected = outline.add_below(at, more)
+    :append(more) => @selected = outline.append(more)
     :next_car => @design.car = Car.all[(Int(@design.car) + 1) % Car.all.size]
     :duplicate => @selected = outline.duplicate(at)
     :remove => {

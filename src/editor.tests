@@ -52,6 +52,7 @@ type Actions = List<Action> where it.size <= 60
 
 const changes: List<Change> = [
   :next_car,
+  :append(Outline.of([left])),
   :duplicate,
   :remove,
   :move_up,

@@ -27,6 +27,7 @@ pub table Command | key: Char | title: Str {
   fold            | 'f'       | "fold or unfold a section"
   undo            | 'z'       | "undo"
   redo            | 'Z'       | "redo"
+  close           | 'c'       | "offer runs that close it"
   car             | 'v'       | "try another car"
   help            | '?'       | "show these keys"
   quit            | 'q'       | "quit"
@@ -78,6 +79,7 @@ fn run(edit app: App, command: Command) {
     :fold => app.editor.toggle_fold()
     :undo => app.editor.undo()
     :redo => app.editor.redo()
+    :close => app.offer_to_close()
     :car => app.apply(:next_car)
     :help => app.dialog = :help
     :quit => ui.quit()

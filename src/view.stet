@@ -3,6 +3,7 @@ import extra/term_ui as ui
 import extra/tui { Style }
 import ./app { App }
 import ./chart
+import ./closing { Closing }
 import ./editor { Editor }
 import ./keys { Command }
 import ./map
@@ -12,7 +13,8 @@ import ./pose
 import ./speed
 import ./survey { Survey }
 
-const sequence_width = 37
+const list_width = 37
+const muted = Style { dim: true }
 const alarm = Style { color: :red, bold: true }
 
 pub fn show(edit app: App) {
@@ -21,28 +23,83 @@ pub fn show(edit app: App) {
     false
   })
 
-  ui.row(height: :fill, () => {
-    ui.panel("Sequence", width: :fixed(sequence_width), () => sequence(edit app.editor))
-    map_panel(app.editor.survey.value, app.editor.selected_pieces())
-  })
+  if app.dialog is some(:closing(_)) { return closing_screen(edit app) }
+  editing_screen(edit app)
+  match app.dialog {
+    none | some(:closing(_)) => {}
+    some(:help) => help_dialog(edit app)
+    some(:new_section) => name_dialog(edit app, "Name the new section")
+    some(:rename) => name_dialog(edit app, "Rename the section")
+  }
+}
 
-  speed_panel(app.editor.survey.value, app.editor.selected_pieces())
-  status(app.editor.survey.value)
+fn editing_screen(edit app: App) {
+  panels(
+    app.editor.survey,
+    app.editor.selected_pieces(),
+    "Sequence",
+    () => sequence(edit app.editor),
+  )
+  status(app.editor.survey.value, "")
   if app.notice.is_empty() {
-    ui.label("s l r u d add  +- size  JK move  m mirror  ? keys  q quit", style: Style {
-      dim: true,
-    })
+    ui.label("s l r u d add  +- size  JK move  m mirror  c close  ? keys  q quit", style: muted)
   } else {
     ui.label(app.notice, style: Style { color: :yellow })
   }
 
   keys.handle(edit app)
-  match app.dialog {
-    none => {}
-    some(:help) => help_dialog(edit app)
-    some(:new_section) => name_dialog(edit app, "Name the new section")
-    some(:rename) => name_dialog(edit app, "Rename the section")
-  }
+}
+
+fn closing_screen(edit app: App) {
+  some(:closing(closing)) = edit app.dialog else panic("the caller checked")
+  panels(
+    closing.preview,
+    closing.added_pieces(),
+    "Runs that close it",
+    () => offer_list(edit closing),
+  )
+  status(closing.preview.value, "With this run: ")
+  ui.label("↑↓ compare  Enter add this run  Esc cancel", style: muted)
+  if ui.is_pressed(:enter) { app.accept_offer() }
+  if ui.is_pressed(:escape) or ui.is_pressed(:char('q')) { app.dialog = none }
+}
+
+// Puts a list beside the map and above the chart, which both highlight a range of pieces.
+fn panels(take survey: Frozen<Survey>, pieces: (Size, Size), title: Str, list: fn()) {
+  steps = survey.steps_of(pieces.0, pieces.1)
+  ui.row(height: :fill, () => {
+    ui.panel(title, width: :fixed(list_width), list)
+    ui.panel("Map", width: :fill, () => {
+      ui.canvas((edit frame) => map.draw(edit frame, survey.value, steps))
+      ui.styled_text(map.legend(), wraps: false)
+    })
+  })
+
+  fastest = speed.km_per_hour(survey.squared_speeds.max() else 0)
+  ui.panel("Speed, up to {fastest} km/h", height: :percent(25), () => {
+    ui.canvas((edit frame) => chart.draw(edit frame, survey.value, steps))
+  })
+}
+
+// A list in which k and j move the selection too.
+fn selectable(name: Str, count: Size, selected: Size, item: fn(Size)) -> Size {
+  at = ui.list(name, count, selected, item: item)
+  if ui.is_pressed(:char('k')) and at > 0 { return at - 1 }
+  if ui.is_pressed(:char('j')) and at + 1 < count { return at + 1 }
+  at
+}
+
+fn offer_list(edit closing: Closing) {
+  closing.select(selectable("offers", closing.offers.size, closing.selected, at => {
+    offer = closing.offers[at]
+    ui.row(() => {
+      size = offer.pieces.size.with_noun("piece", "pieces")
+      ui.label("{size}, {offer.meters} m", style: Style { bold: true }, width: :fill)
+      if offer.has_clash { ui.label("X too low", style: alarm) }
+    })
+
+    ui.column(padding: (2, 0), () => ui.text(offer.pieces.map(piece => piece.label()).join(", ")))
+  }))
 }
 
 fn sequence(edit editor: Editor) {
@@ -52,11 +109,9 @@ fn sequence(edit editor: Editor) {
   }
 
   before = visible.find(editor.selected) else panic("the selection is never folded away")
-  after = ui.list("rows", visible.size, before, at => sequence_row(editor, visible[at]))
+  after = selectable("rows", visible.size, before, at => sequence_row(editor, visible[at]))
   editor.select(visible[after])
-  ui.label(selection_text(editor), style: Style { dim: true })
-  if ui.is_pressed(:char('k')) and after > 0 { editor.select(visible[after - 1]) }
-  if ui.is_pressed(:char('j')) and after + 1 < visible.size { editor.select(visible[after + 1]) }
+  ui.label(selection_text(editor), style: muted)
 }
 
 // The map is flat, so this is where heights are read.
@@ -106,26 +161,9 @@ fn speed_change(survey: Survey, first: Size, end: Size) -> Text {
   "{entry}→{"{exit}".pad_end(3)}"
 }
 
-// `selected` is a range of pieces.
-fn map_panel(survey: Survey, selected: (Size, Size)) {
-  ui.panel("Map", width: :fill, () => {
-    ui.canvas((edit frame) => map.draw(edit frame, survey, survey.steps_of(selected.0, selected.1)))
-    ui.styled_text(map.legend(), wraps: false)
-  })
-}
-
-fn speed_panel(survey: Survey, selected: (Size, Size)) {
-  fastest = speed.km_per_hour(survey.squared_speeds.max() else 0)
-  ui.panel("Speed, up to {fastest} km/h", height: :percent(25), () => {
-    ui.canvas(
-      (edit frame) => chart.draw(edit frame, survey, survey.steps_of(selected.0, selected.1))
-    )
-  })
-}
-
-fn status(survey: Survey) {
+fn status(survey: Survey, prefix: Str) {
   color: tui.Color = if survey.is_closed { :green } else { :yellow }
-  ui.label(survey.closure_text(), style: Style { color, bold: true })
+  ui.label("{prefix}{survey.closure_text()}", style: Style { color, bold: true })
   ui.row(gap: 2, () => {
     if survey.clash_text() is some(clashes) { ui.label("X {clashes}", style: alarm) }
     ui.label("{survey.car.name} car: {survey.lap_text()}", width: :fill)
@@ -139,7 +177,7 @@ fn name_dialog(edit app: App, title: Str) {
     }
 
     if ui.is_pressed(:escape) { app.dialog = none }
-    ui.label("Enter accepts, Esc cancels", style: Style { dim: true })
+    ui.label("Enter accepts, Esc cancels", style: muted)
   })
 }
 

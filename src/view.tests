@@ -90,3 +90,21 @@ test "mirroring a bend swings the map round" {
 test "the selection's place and height are shown" {
   expect screen_after("suu").contains("160–240 m, height 6→12 m")
 }
+
+test "an offer is previewed, and added at the end wherever the selection is" {
+  expect screen_after("sllc").contains("With this run: Closed")
+  expect rows_after("sllkkc\rf")[3..] == ["▾ Closing run", "  fast left", "  tight left"]
+  expect screen_after("sllkkcjj\r").lines().has("Closed")
+  expect screen_after("sllcjj\r") != screen_after("sllc\r")
+}
+
+test "an offer can be declined or undone" {
+  expect screen_after("sllc{escape}") == screen_after("sll")
+  expect screen_after("sllc\rz") == screen_after("sll")
+}
+
+test "it says why there's nothing to offer" {
+  expect screen_after("c").contains("There's no track yet.")
+  expect screen_after("llllc").contains("already closed")
+  expect screen_after("s{"+".repeat(48)}{"y".repeat(9)}c").contains("too far away")
+}

@@ -1,0 +1,31 @@
+// Choosing among the runs that would close the circuit, with a preview of the selected one.
+import ./closer { Offer }
+import ./survey { Survey }
+
+pub type Closing {
+  track: Frozen<Survey>,
+  pub readonly offers: List<Offer>,
+  pub readonly selected: Size,
+  // The track with the selected run added.
+  pub readonly preview: Frozen<Survey>,
+}
+
+// Returns none if there's nothing to offer.
+pub fn Closing.of(take track: Frozen<Survey>) -> Closing? {
+  offers = closer.offers(track.pieces)
+  preview = preview_of(track.value, try offers.first())
+  Closing { track, offers, selected: 0, preview }
+}
+
+pub fn Closing.select(edit self, at: Size) {
+  if at == @selected { return }
+  @selected = at
+  @preview = preview_of(@track.value, @offers[at])
+}
+
+// The range of the preview's pieces that are new.
+pub fn Closing.added_pieces(self) -> (Size, Size) { (@track.pieces.size, @preview.pieces.size) }
+
+fn preview_of(track: Survey, offer: Offer) -> Frozen<Survey> {
+  Frozen.of(Survey.of(track.pieces + offer.pieces, track.car))
+}
