@@ -13,6 +13,8 @@ pub data App {
   typed_name: Text = "",
   // This is shown until the next key.
   notice: Text = "",
+  // This is shown until a save succeeds.
+  save_warning: Text? = none,
 }
 
 pub fn App.new(take design: Design) -> App { App { editor: Editor.new(design) } }

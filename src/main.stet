@@ -1,24 +1,43 @@
-// Runs the editor on the terminal until the designer quits.
+// Runs the editor on the terminal until the designer quits, and saves her work as she goes.
 import cli
 import io
 import screen_io { ScreenIo }
 import terminal
 import extra/term_ui as ui
 import ./app { App }
-import ./design { Design }
+import ./storage { DesignFile }
 import ./view
 
-// Designs a race circuit from straights, bends and ramps.
-data Options is cli.Cli {}
+// Designs a race circuit from straights, bends and ramps, and keeps it in FILE. Press ? for the
+// keys.
+data Options { file: cli.File }
+
+Options is cli.Cli { file as "FILE" }
 
 // How long the program has to finish after a signal such as SIGTERM.
 const time_to_stop = 5s
+const save_delay = 300ms
+
+data State { app: App, file: DesignFile }
+
+// Editing goes on after a failure, and the save is tried again.
+fn autosave(edit state: State) {
+  if not state.file.needs_saving(state.app.editor.design) or not ui.every("save", save_delay) {
+    return
+  }
+
+  state.app.save_warning = none
+  state.file.save(state.app.editor.design) catch e { state.app.save_warning = "Not saved: {e}" }
+}
 
 // Takes over the terminal, runs the view until it ends, and then puts the terminal back.
-fn run_on_screen(edit app: App) -> ui.Ending {
+fn run_on_screen(edit state: State) -> ui.Ending {
+  // No key uses Alt, so a key that quickly follows Esc isn't lost.
+  options = ui.Options { uses_alt: false }
   (ending, received) = terminal.full_screen(time_to_stop, screen => with ScreenIo = screen.io() {
-    ui.run(edit app, (edit draft, edit provider) => with ui.View = edit provider {
-      view.show(edit draft)
+    ui.run(edit state, options, (edit draft, edit provider) => with ui.View = edit provider {
+      view.show(edit draft.app)
+      autosave(edit draft)
     })
   })
 
@@ -28,15 +47,26 @@ fn run_on_screen(edit app: App) -> ui.Ending {
 }
 
 fn main() -> u8 {
-  _ = cli.read<Options>("circuit") catch e { return cli.report(e) }
-  var app = App.new(Design {})
-  ending = run_on_screen(edit app) catch e {
-    return io.report(1, "circuit: can't use the terminal: {e}")
+  options = cli.read<Options>("circuit") catch e { return cli.report(e) }
+  file = DesignFile.open(options.file.path()) catch e {
+    return io.report(1, "circuit: can't read the design: {e}")
   }
 
-  // Save the user's work however it ended, but act on what they chose only after a quit.
-  match ending {
+  var state = State { app: App.new(file.design.value), file }
+  exit_code: u8 = match run_on_screen(edit state) {
     :quit => 0
     :interrupted => 130  // as a shell reports Ctrl-C
+  } catch e {
+    io.report(1, "circuit: can't use the terminal: {e}")
   }
+
+  design = state.app.editor.design
+  if state.file.needs_saving(design) {
+    state.file.save(design) catch e {
+      Console.print(design.to_json())
+      return io.report(1, "circuit: can't save the design, so it's printed above: {e}")
+    }
+  }
+
+  exit_code
 }

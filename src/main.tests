@@ -1,35 +1,73 @@
 // These tests run the real main on a fake terminal. Time is simulated, so waiting takes no time.
 import sockets { FakeSignals }
-import system { FakeEnv, FakeLog, FakeStdin, FakeStdout }
+import system { FakeDisk, FakeEnv, FakeLog, FakeStdin, FakeStdout }
 import unix { FakeTerminal }
+import ./piece { Piece }
 
-with Env = FakeEnv.new(),
+with Env = FakeEnv { vars: Map(), arguments: ["track.json"] },
+  Fs, Disk, FileInfo, FileControl = FakeDisk.new(),
   Log = FakeLog.new(),
   Signals = FakeSignals.new(),
   Stdin = FakeStdin { input: [], stays_open: true },
   Stdout, Console = FakeStdout.new(),
   Terminal = FakeTerminal.new()
 
-test "q quits, and the terminal is put back" {
+fn saved_pieces() -> List<Piece> { DesignFile.open("track.json").design.pieces() }
+
+test "q quits, the terminal is put back, and the next run carries on" {
   // If the q were lost, the program would rightly keep running.
   run_as_written()
   Stdin.after(1s, "s")
   Stdin.after(2s, "q")
   expect main() == 0 and Terminal.mode is :normal
   expect Stdout.out.contains("straight")
+
+  Stdin.after(1s, "uq")
+  expect main() == 0 and saved_pieces() == [:straight(2), :ramp(:up, 2)]
 }
 
-test "Ctrl-C isn't a success" {
+test "looking without editing makes no file" {
   run_as_written()
-  Stdin.after(1s, "\x03")
-  expect main() == 130
+  Stdin.after(1s, "q")
+  expect main() == 0 and not Fs.files.has("track.json")
 }
 
-test "the terminal is put back after SIGTERM" {
+test "Ctrl-C isn't a success, but the work is saved" {
+  run_as_written()
+  Stdin.after(1s, "s\x03")
+  expect main() == 130 and saved_pieces() == [:straight(2)]
+}
+
+test "the terminal is put back after SIGTERM, and the work is saved" {
   run_as_written()  // If the signal were lost, the program would rightly keep running.
+  Stdin.after(990ms, "s")
   Signals.after(1s, :term)
   _ = main()
   expect Terminal.mode is :normal and Signals.exit_signal == :term
+  expect saved_pieces() == [:straight(2)]
+}
+
+test "a design that can't be saved gets a warning, and is printed at the end" {
+  run_as_written()
+  Fs.free_bytes = 0
+  Stdin.after(1s, "s")
+  Stdin.after(2s, "q")
+  expect main() == 1
+  expect Stdout.out.contains("Not saved") and Stdout.out.contains(`"straight":2`)
+}
+
+test "a file that isn't a design is left alone" {
+  run_as_written()
+  contents = each(
+    "shopping list",
+    `{"name":"another program's"}`,
+    `{"car":"kart","outline":{"rows":[{"depth":1,"entry":{"piece":{"straight":1}}}]}}`,
+    `{"car":"kart","outline":{"rows":[{"depth":0,"entry":{"piece":{"straight":0}}}]}}`,
+  )
+  Fs.files["track.json"] = copy contents.bytes
+  Stdin.after(1s, "sq")
+  expect main() == 1 and Fs.files["track.json"] == contents
+  expect Log.lines.any(line => line.contains("can't read the design"))
 }
 
 test "it says so if there's no terminal" {

@@ -2,6 +2,7 @@
 //
 // It's kept as it's shown, as rows with depths. A row's *block* is that row and all that's inside
 // it.
+import json { Json }
 import ./piece { Piece }
 
 pub data Section { name: Text, is_folded: Bool = false }
@@ -10,6 +11,8 @@ pub data Row { depth: Size, entry: Entry }
 
 pub type Outline { pub readonly rows: List<Row> = [] }
   where is_well_nested(rows), "a row is deeper than the section above it allows"
+
+pub Outline is Json
 
 fn is_well_nested(rows: [Row]) -> Bool {
   var deepest = 0

@@ -47,6 +47,7 @@ fn editing_screen(edit app: App) {
     ui.label(app.notice, style: Style { color: :yellow })
   }
 
+  if app.save_warning is some(warning) { ui.label(warning, style: alarm) }
   keys.handle(edit app)
 }
 

@@ -1,0 +1,53 @@
+// Keeps a design in its file.
+import io
+import json
+import ./design { Design }
+
+pub table Problem  | message: LogLine {
+  changed_by_other | "something else has changed the file"
+}
+
+pub Problem is Shown {
+  fn text(self) -> LogLine { @message }
+}
+
+pub type DesignFile {
+  path: Path,
+  // The design that was last read or saved.
+  pub readonly design: Frozen<Design>,
+  // What the file holds, unless something else has written it. A save that fails may still have
+  // reached the disk, so there can be several.
+  expected: List<Frozen<List<u8>>>,
+  last_save_failed: Bool = false,
+}
+
+// A missing file is an empty design, and isn't created until there's something to save.
+pub fn DesignFile.open(take path: Path) -> DesignFile {
+  bytes = io.read(path) catch io.Error { reason: :missing, .. } {
+    return DesignFile { path, design: Frozen.of(Design {}), expected: [] }
+  }
+
+  design = json.decode_saved<Design>(bytes)
+  DesignFile { path, design: Frozen.of(design), expected: [Frozen.of(bytes)] }
+}
+
+pub fn DesignFile.needs_saving(self, design: Frozen<Design>) -> Bool {
+  @last_save_failed or design != @design
+}
+
+pub fn DesignFile.save(edit self, take design: Frozen<Design>) {
+  bytes = Frozen.of(design.to_json().into_bytes())
+  @expected.push_unique(bytes)
+  @last_save_failed = true
+  io.update(@path, found => {
+    if found is some(there) and not @expected.any(own => own.value == there) {
+      fail Problem.changed_by_other
+    }
+
+    copy bytes.value
+  })
+
+  @design = design
+  @expected = [bytes]
+  @last_save_failed = false
+}

@@ -1,0 +1,56 @@
+import sim
+import system { FakeDisk }
+import tasks
+import ./outline { Outline }
+import ./samples { Sketch, built }
+import ./speed { Car }
+
+with Fs, Disk, FileInfo, FileControl = FakeDisk.new()
+
+fn straight(length: Int) -> Frozen<Design> {
+  Frozen.of(Design { outline: Outline.of([:straight(length)]) })
+}
+
+fn saved() -> Frozen<Design> { DesignFile.open("track.json").design }
+
+test "a design reads back as it was saved" (car: Car, name: Text, sketch: Sketch) {
+  run_as_written()
+  var outline = Outline.section(name, built(sketch)), file = DesignFile.open("track.json")
+  outline.group(0, "Outer")
+  design = Frozen.of(Design { car, outline })
+  file.save(design)
+  expect saved() == design and not file.needs_saving(design)
+}
+
+fn try_saving(take file: DesignFile, length: Int) -> Bool {
+  file.save(straight(length)) catch Problem(_) { return false }
+  true
+}
+
+test "of two editors that save at once, one wins and the other is told" {
+  run_as_written()
+  file = DesignFile.open("track.json")
+  won = tasks.map([1, 2], length => try_saving(file, length))
+  expect won.count(has_won => has_won) == 1
+  expect saved() == straight(if won[0] { 1 } else { 2 })
+}
+
+test "a crash leaves the old design or the new one" {
+  var first = DesignFile.open("track.json")
+  first.save(straight(1))
+  simulate(() => sim.with_crashes(() => {
+    var file = DesignFile.open("track.json") catch _ { return }
+    file.save(straight(2)) catch _ {}
+  }))
+
+  Disk.restart(Sim.below(9))
+  expect saved() == straight(1) or saved() == straight(2)
+}
+
+test "a save that fails doesn't stop the next, even of the design from before it" {
+  var file = DesignFile.open("track.json")
+  file.save(straight(1))
+  simulate(() => file.save(straight(2)) catch _ {})
+  if file.needs_saving(straight(1)) { file.save(straight(1)) }
+  expect saved() == straight(1)
+}
