@@ -15,6 +15,8 @@ pub data App {
   notice: Text = "",
   // This is shown until a save succeeds.
   save_warning: Text? = none,
+  // The view has no files, so it leaves this for main.
+  wants_export: Bool = false,
 }
 
 pub fn App.new(take design: Design) -> App { App { editor: Editor.new(design) } }
@@ -52,4 +54,9 @@ pub fn App.offer_to_close(edit self) {
 pub fn App.accept_offer(edit self) {
   some(:closing(closing)) = @dialog.take() else panic("only the offers' panel accepts one")
   @apply(:append(Outline.section("Closing run", closing.offers[closing.selected].pieces)))
+}
+
+pub fn App.ask_to_export(edit self) {
+  if @editor.survey.pieces.is_empty() { fail Refusal.empty }
+  @wants_export = true
 }

@@ -29,6 +29,7 @@ pub table Command | key: Char | title: Str {
   redo            | 'Z'       | "redo"
   close           | 'c'       | "offer runs that close it"
   car             | 'v'       | "try another car"
+  export          | 'e'       | "export a picture"
   help            | '?'       | "show these keys"
   quit            | 'q'       | "quit"
 }
@@ -81,6 +82,7 @@ fn run(edit app: App, command: Command) {
     :redo => app.editor.redo()
     :close => app.offer_to_close()
     :car => app.apply(:next_car)
+    :export => app.ask_to_export()
     :help => app.dialog = :help
     :quit => ui.quit()
   }

@@ -30,6 +30,13 @@ fn autosave(edit state: State) {
   state.file.save(state.app.editor.design) catch e { state.app.save_warning = "Not saved: {e}" }
 }
 
+fn export_if_asked(edit state: State) {
+  if not replace(edit state.app.wants_export, false) { return }
+  state.app.notice = ("Exported {state.file.export(state.app.editor.design.value)}") catch e {
+    "Not exported: {e}"
+  }
+}
+
 // Takes over the terminal, runs the view until it ends, and then puts the terminal back.
 fn run_on_screen(edit state: State) -> ui.Ending {
   // No key uses Alt, so a key that quickly follows Esc isn't lost.
@@ -38,6 +45,7 @@ fn run_on_screen(edit state: State) -> ui.Ending {
     ui.run(edit state, options, (edit draft, edit provider) => with ui.View = edit provider {
       view.show(edit draft.app)
       autosave(edit draft)
+      export_if_asked(edit draft)
     })
   })
 

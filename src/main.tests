@@ -74,3 +74,11 @@ test "it says so if there's no terminal" {
   Terminal.attached = false
   expect main() == 1 and Log.lines.any(line => line.contains("can't use the terminal"))
 }
+
+test "e exports a picture that's named after the design" {
+  run_as_written()
+  Stdin.after(1s, "lllle")
+  Stdin.after(2s, "q")
+  expect main() == 0 and Stdout.out.contains("Exported track.svg")
+  expect Fs.files["track.svg"].contains(">Closed<")
+}

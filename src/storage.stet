@@ -1,10 +1,12 @@
-// Keeps a design in its file.
+// Keeps a design in its file, and writes its picture.
 import io
 import json
 import ./design { Design }
+import ./export
 
-pub table Problem  | message: LogLine {
-  changed_by_other | "something else has changed the file"
+pub table Problem      | message: LogLine {
+  changed_by_other     | "something else has changed the file"
+  would_replace_design | "the picture would replace the design's own file"
 }
 
 pub Problem is Shown {
@@ -50,4 +52,14 @@ pub fn DesignFile.save(edit self, take design: Frozen<Design>) {
   @design = design
   @expected = [bytes]
   @last_save_failed = false
+}
+
+// Writes NAME.svg in the working folder, for a design in NAME.json. Returns the picture's name.
+pub fn DesignFile.export(self, design: Design) -> Text {
+  whole = @path.display()
+  (stem, _) = (whole.split('/').last() else panic("a split has a part")).cut_last('.')
+  picture = "{stem}.svg"
+  if io.is_same_file("./{picture}", @path) { fail Problem.would_replace_design }
+  io.save("./{picture}", export.svg(design))
+  picture
 }

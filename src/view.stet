@@ -42,7 +42,10 @@ fn editing_screen(edit app: App) {
   )
   status(app.editor.survey.value, "")
   if app.notice.is_empty() {
-    ui.label("s l r u d add  +- size  JK move  m mirror  c close  ? keys  q quit", style: muted)
+    ui.label(
+      "s l r u d add  +- size  JK move  m mirror  c close  e export  ? keys  q quit",
+      style: muted,
+    )
   } else {
     ui.label(app.notice, style: Style { color: :yellow })
   }

@@ -1,0 +1,182 @@
+// Draws the track as an SVG picture, with its likely passing places numbered. One unit is a meter.
+import markup
+import ./design { Design }
+import ./outline { pieces_in }
+import ./pose
+import ./speed
+import ./survey { Point, Survey, center_of }
+
+const road_meters = 12.0
+const paper = "#f1f5ec"
+const ink = "#222222"
+const road_color = "#555c66"
+const brake_color = "#e5484d"
+const pass_color = "#0b7dda"
+const clash_color = "#b3009e"
+
+// These are in letter heights. Letters grow with the track, so that they look the same whenever
+// it's fitted to a page.
+const margin = 5.0
+const line_height = 1.5
+const caption_width = 40.0
+
+pub fn svg(design: Design) -> Text {
+  survey = Survey.of(design.pieces(), design.car)
+  (low, high) = (survey.southwest, survey.northeast)
+  letter = max(max(high.x - low.x, high.y - low.y), 400.0) / 60.0
+  lines = caption(survey)
+  width = max(high.x - low.x, caption_width * letter) + 2.0 * margin * letter
+  height = high.y - low.y + (2.0 * margin + line_height * F64(lines.size)) * letter
+  corner = Point { x: (low.x + high.x - width) / 2.0, y: high.y + margin * letter }
+
+  var captions = List<Html>()
+  for index, (color, line) in lines {
+    y = low.y - (margin + line_height * F64(index)) * letter
+    captions.push(label(Point { x: corner.x + 2.0 * letter, y }, line, color))
+  }
+
+  (x, y) = place(corner)
+  picture: Html = """
+    <svg xmlns="http://www.w3.org/2000/svg" viewBox="{x} {y} {number(width)} {number(height)}"
+      font-family="sans-serif" font-size="{number(letter)}">
+    <rect x="{x}" y="{y}" width="{number(width)}" height="{number(height)}" fill="{paper}"/>
+    <g fill="none" stroke-linejoin="round">{road(survey, max(road_meters, letter / 2.0))}</g>
+    {section_names(design, survey, letter)}
+    {marks(survey, letter)}
+    {captions}
+    </svg>
+    """
+  picture.xml() + "\n"
+}
+
+fn number(value: F64) -> Text { value.to_fixed(1) }
+
+// In SVG, y grows downward.
+fn place(point: Point) -> (Text, Text) { (number(point.x), number(0.0 - point.y)) }
+
+fn label(point: Point, text: Str, color: Str, anchor: Str = "start") -> Html {
+  (x, y) = place(point)
+  "<text x='{x}' y='{y}' dy='0.35em' text-anchor='{anchor}' fill='{color}'>{text}</text>"
+}
+
+// Returns each line with its color.
+fn caption(survey: Survey) -> List<(Str, Text)> {
+  var lines: List<(Str, Text)> = [
+    (ink, survey.closure_text()),
+    (ink, "{survey.car.name} car: {survey.lap_text()}"),
+    (brake_color, "The car brakes where the road is red."),
+  ]
+
+  for index, zone in survey.passing_places() {
+    lines.push(
+      (
+        pass_color,
+        "P{index + 1}: pass at {survey.meters_to(zone.first)} m, braking from {zone.label()}",
+      )
+    )
+  }
+
+  if survey.clash_text() is some(clashes) { lines.push((clash_color, "X: {clashes}")) }
+  lines
+}
+
+// The steps from `first` up to `end`, which are all drawn alike.
+data Stretch { first: Size, end: Size, level: Int, is_braking: Bool }
+
+fn stretches(survey: Survey) -> List<Stretch> {
+  var found = List<Stretch>(), joint = pose.start
+  for at, step in survey.steps {
+    if step.part == 0 and at > 0 { joint = joint.after(survey.steps[at - 1].piece) }
+    level = joint.level
+      + step.part * (joint.after(step.piece).level - joint.level) / speed.step_count(step.piece)
+    is_braking = survey.efforts[at] == :brake
+    if found.last() is some(last) and last.level == level and last.is_braking == is_braking {
+      found[found.size - 1].end = at + 1
+    } else {
+      found.push(Stretch { first: at, end: at + 1, level, is_braking })
+    }
+  }
+
+  found
+}
+
+// Draws the levels from the lowest up, each with an edge, so that a bridge covers the road below.
+fn road(survey: Survey, width: F64) -> List<Html> {
+  var shapes = List<Html>()
+  sorted = stretches(survey).sorted_by(stretch => (stretch.level, stretch.is_braking))
+  for level in sorted.chunks_by(stretch => stretch.level) {
+    for stretch in level {
+      shapes.push(stroke(survey, stretch, paper, 1.8 * width, "butt"))
+    }
+
+    for stretch in level {
+      color = if stretch.is_braking { brake_color } else { road_color }
+      shapes.push(stroke(survey, stretch, color, width, "round"))
+    }
+  }
+
+  shapes
+}
+
+fn stroke(survey: Survey, stretch: Stretch, color: Str, width: F64, cap: Str) -> Html {
+  points = survey.line[stretch.first..stretch.end + 1].map(point => {
+    (x, y) = place(point)
+    "{x},{y}"
+  })
+
+  "<polyline points='{points.join(" ")}' stroke='{color}' stroke-width='{number(width)}' stroke-linecap='{cap}'/>"
+}
+
+// Names each outermost section, beside its middle and on the side away from the picture's.
+fn section_names(design: Design, survey: Survey, letter: F64) -> List<Html> {
+  var names = List<Html>(), pieces_before = 0
+  for at, row in design.outline.rows {
+    if row.depth > 0 { continue }
+    count = pieces_in(design.outline.rows[at..design.outline.block_end(at)]).size
+    (first, end) = survey.steps_of(pieces_before, pieces_before + count)
+    pieces_before += count
+    :section(section) = row.entry else continue
+    if first < end {
+      names.push(name_beside(survey, (first + end) / 2, section.name, letter))
+    }
+  }
+
+  names
+}
+
+fn name_beside(survey: Survey, step: Size, name: Str, letter: F64) -> Html {
+  (from, to) = (survey.line[step], survey.line[step + 1])
+  length = (to.x - from.x).hypot(to.y - from.y)
+  (left_x, left_y) = ((from.y - to.y) / length, (to.x - from.x) / length)
+  outward = left_x * (2.0 * from.x - survey.southwest.x - survey.northeast.x)
+    + left_y * (2.0 * from.y - survey.southwest.y - survey.northeast.y)
+  reach = if outward >= 0.0 { 1.8 * letter } else { -1.8 * letter }
+  anchor = if left_x.abs() < 0.5 {
+    "middle"
+  } else if left_x * reach > 0.0 {
+    "start"
+  } else {
+    "end"
+  }
+
+  label(Point { x: from.x + left_x * reach, y: from.y + left_y * reach }, name, ink, anchor)
+}
+
+// Clashes come last, so that nothing hides one.
+fn marks(survey: Survey, letter: F64) -> List<Html> {
+  var badges: List<Html> = [badge(survey.line[0], "S›", ink, letter)]
+  for index, zone in survey.passing_places() {
+    badges.push(badge(survey.line[zone.first], "P{index + 1}", pass_color, letter))
+  }
+
+  for square in survey.squares_with(:clash) {
+    badges.push(badge(center_of(square), "X", clash_color, letter))
+  }
+
+  badges
+}
+
+fn badge(point: Point, text: Str, color: Str, letter: F64) -> Html {
+  (x, y) = place(point)
+  "<circle cx='{x}' cy='{y}' r='{number(letter)}' fill='{color}'/>{label(point, text, "white", "middle")}"
+}

@@ -1,0 +1,51 @@
+import ./crossing
+import ./piece
+import ./outline { Outline }
+import ./piece { Piece }
+import ./samples { Sketch, built, left }
+
+fn picture_of(pieces: [Piece], name: Str = "Lap") -> Text {
+  svg(Design { outline: Outline.section(name, pieces) })
+}
+
+test "each passing place is marked where its braking begins, and listed" {
+  picture = picture_of([:straight(10), left, left, :straight(10), left, left])
+  expect picture.contains(`<circle cx='270.0' cy='0.0'`) and picture.contains(">P2</text>")
+  expect picture.contains("P1: pass at 290 m, braking from 184 to 58 km/h in 110 m")
+  expect picture.contains(">Closed<") and not picture.contains("P3")
+}
+
+test "a section's name can't break the picture" {
+  picture = picture_of([left], "<b> & \x01co")
+  expect picture.contains("&lt;b&gt; &amp; ") and not picture.contains("\x01")
+}
+
+test "a bridge is drawn after the road under it, whichever is driven first" {
+  slope = each(piece.Slope.all)
+  pieces: List<Piece> = [
+    :straight(5),
+    left,
+    :straight(1),
+    left,
+    :ramp(slope, 2),
+    left,
+    :straight(3),
+  ]
+  picture = picture_of(pieces)
+  first = picture.bytes.find_bytes("80.0,0.0 90.0,0.0") else panic("the first straight is drawn")
+  second = picture.bytes.find_bytes("80.0,0.0 80.0,10.0") else panic("the last straight is drawn")
+  expect (first < second) == (slope == :up)
+}
+
+test "every clash and passing place has its mark" (sketch: Sketch) {
+  survey = Survey.of(built(sketch), :touring)
+  picture = picture_of(survey.pieces)
+  expect picture.count(">X</text>") == survey.squares_with(:clash).size
+  expect picture.count("<circle")
+    == 1 + survey.squares_with(:clash).size + survey.passing_places().size
+  for square in survey.squares_with(:clash) { expect picture.contains(badge_at(square)) }
+}
+
+fn badge_at(square: crossing.Square) -> Text {
+  "<circle cx='{40 * square.x}.0' cy='{-40 * square.y}.0'"
+}
