@@ -19,13 +19,15 @@ const clash_color = "#b3009e"
 const margin = 5.0
 const line_height = 1.5
 const caption_width = 40.0
+const character_width = 0.65
+const name_offset = 1.8
 
 pub fn svg(design: Design) -> Text {
   survey = Survey.of(design.pieces(), design.car)
   (low, high) = (survey.southwest, survey.northeast)
   letter = max(max(high.x - low.x, high.y - low.y), 400.0) / 60.0
   lines = caption(survey)
-  width = max(high.x - low.x, caption_width * letter) + 2.0 * margin * letter
+  width = max(high.x - low.x, caption_width * letter) + 2.0 * side_margin(design) * letter
   height = high.y - low.y + (2.0 * margin + line_height * F64(lines.size)) * letter
   corner = Point { x: (low.x + high.x - width) / 2.0, y: high.y + margin * letter }
 
@@ -47,6 +49,18 @@ pub fn svg(design: Design) -> Text {
     </svg>
     """
   picture.xml() + "\n"
+}
+
+// Leaves room for the longest name to stick out on either side.
+fn side_margin(design: Design) -> F64 {
+  names = design.outline.rows.filter_map(
+    row => if row.depth == 0 and row.entry is :section(section) {
+      section.name.char_count()
+    } else {
+      none
+    }
+  )
+  max(margin, name_offset + character_width * F64(names.max() else 0))
 }
 
 fn number(value: F64) -> Text { value.to_fixed(1) }
@@ -150,7 +164,7 @@ fn name_beside(survey: Survey, step: Size, name: Str, letter: F64) -> Html {
   (left_x, left_y) = ((from.y - to.y) / length, (to.x - from.x) / length)
   outward = left_x * (2.0 * from.x - survey.southwest.x - survey.northeast.x)
     + left_y * (2.0 * from.y - survey.southwest.y - survey.northeast.y)
-  reach = if outward >= 0.0 { 1.8 * letter } else { -1.8 * letter }
+  reach = if outward >= 0.0 { name_offset * letter } else { -name_offset * letter }
   anchor = if left_x.abs() < 0.5 {
     "middle"
   } else if left_x * reach > 0.0 {

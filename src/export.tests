@@ -49,3 +49,12 @@ test "every clash and passing place has its mark" (sketch: Sketch) {
 fn badge_at(square: crossing.Square) -> Text {
   "<circle cx='{40 * square.x}.0' cy='{-40 * square.y}.0'"
 }
+
+fn picture_width(name: Str) -> F64 {
+  (_, rest) = picture_of([:straight(15), left, :straight(15)], name).cut_text(`viewBox="`)
+  (rest else "").words().get(2)?.to_float() else panic("it has a viewBox")
+}
+
+test "a long name widens the picture" {
+  expect picture_width("Long ".repeat(8)) > picture_width("A") + 400.0
+}

@@ -1,7 +1,8 @@
 // Types into the built program, PROGRAM, on a terminal of its own, and checks what it draws.
 //
-// Keep this to starting, a key or two and quitting. Test whole screens with a ui.Session.
+// Whole screens are tested with a ui.Session. This is for real files, and a track of real size.
 import exec
+import io
 import net
 import settings
 import tasks
@@ -15,7 +16,8 @@ fn wait_for(terminal: net.Conn, edit screen: tui.Pane, text: Str) {
   }
 }
 
-fn main() {
+// Opens designs/track.json, and for each step types its keys and waits for its text. Then it quits.
+fn edit_design(steps: [(Str, Str)]) {
   program = settings.program("PROGRAM") else panic("PROGRAM isn't set")
   options = exec.Start {
     input: :terminal,
@@ -25,15 +27,42 @@ fn main() {
     input_permit: exec.any_input(),
   }
 
-  :started(child) = exec.start("{program} track.json", options) else panic("it didn't start")
+  :started(child) =
+    exec.start("{program} designs/track.json", options) else panic("it didn't start")
   terminal = Exec.stream(child, :input) else panic("it has no terminal")
   var screen = tui.Pane.new(80, 24, 0)
-  wait_for(terminal, edit screen, "No track yet")
-  terminal.add("llll".bytes)
-  wait_for(terminal, edit screen, "Closed")
+  wait_for(terminal, edit screen, "Sequence")
+  for (keys, text) in steps {
+    terminal.add(keys.bytes)
+    wait_for(terminal, edit screen, text)
+  }
+
   terminal.add("q".bytes)
 
   // Read to the end, since it can't end while the terminal's buffer is full.
   while tasks.limit_waits(10s, () => terminal.next()) is not none {}
   if not exec.wait_for_end(child) is :exited(0) { panic("it didn't end cleanly") }
+}
+
+// Returns a design with 10,000 pieces that goes round one oval again and again.
+fn large_design() -> Text {
+  straight = `{"depth":0,"entry":{"piece":{"straight":10}}}`
+  bend = `{"depth":0,"entry":{"piece":{"bend":["left","tight"]}}}`
+  rows = List.filled(2500, "{straight},{bend},{straight},{bend}").join(",")
+  `{"outline":{"rows":[` + rows + "]}}"
+}
+
+fn main() {
+  io.make_folders("designs")
+  edit_design([("s++++++++h", "Open"), ("c", "With this run"), ("\re", "Exported track.svg")])
+  if not io.read_text("track.svg").contains(">P1<") { panic("no passing place is marked") }
+  edit_design([("", "Closed"), ("x", "Open")])
+
+  io.save("designs/track.json", large_design())
+  edit_design([
+    ("", "no headroom in 44 squares"),
+    ("x", "Open"),
+    ("c", "With this run"),
+    ("\re", "Exported track.svg"),
+  ])
 }
