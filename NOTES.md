@@ -14,3 +14,16 @@ SPEC.md is a short brief, so these were decided here. The owner may want them ot
 5. A run of pieces that I'm offered really closes the circuit.
 6. Reordering and nesting never lose or change a piece.
 7. My work isn't lost: an edit can be undone, and a file that the program can't read, or that someone else changed, is never overwritten.
+
+## Other rules
+- The track starts at height 0, heading east, and may go below that height.
+- A straight or a ramp is 1 to 50 squares long. Bends have a radius of 20 m (tight), 60 m (medium), 100 m (fast) or 140 m (sweeping).
+- A new piece goes below the selection: first inside an unfolded section, or after a folded one. Hairpins, chicanes and closing runs arrive folded.
+- Moving up or down stays inside a section. Moving out puts the row just after its section, which changes the road unless it was the last.
+- Mirroring swaps left and right, and leaves ramps alone.
+- Folding is saved, but isn't a step to undo. The undo history lasts until the program ends.
+- A closing run has at most 4 bends and 12 pieces, and is added at the end as a section. Up to 5 are offered, each with different bends: the fewest pieces first, and then the shortest. Runs that add a clash are offered, with a warning, only if the search finds no others.
+- The cars' figures are made up, and are in src/speed.stet. Slopes change braking and acceleration, and cornering doesn't reduce either.
+- A likely passing place is a braking zone that follows at least 200 m at full throttle and sheds at least 30% of the speed. The stop at the end of an open track isn't one.
+- An export replaces any earlier NAME.svg, unless that's the design's own file. An open track can be exported, and its picture says that it's open. The picture names only the outermost sections.
+- A new file isn't created until the first change. If a save fails, or something else has changed the file, a warning stays on the screen and the save is tried again. If it still fails at the end, the design is printed and the exit code is 1.

@@ -4,6 +4,7 @@ import tasks
 import ./outline { Outline }
 import ./samples { Sketch, built }
 import ./speed { Car }
+import ./survey { Survey }
 
 with Fs, Disk, FileInfo, FileControl = FakeDisk.new()
 
@@ -60,4 +61,12 @@ test "a picture never replaces its design" {
   var file = DesignFile.open("track.svg")
   file.save(straight(1))
   expect file.export(straight(1).value) fails Problem.would_replace_design
+}
+
+const sample: [u8] = embed "../samples/ridge.json"
+
+test "the sample is a closed circuit with a bridge" {
+  design = json.decode_saved<Design>(sample)
+  track = Survey.of(design.pieces(), design.car)
+  expect track.is_closed and track.clash_text() is none and track.squares_with(:bridge).size == 1
 }
