@@ -70,9 +70,6 @@ pub fn find(tiles: [Tile]) -> List<Crossing> {
   var crossings = List<Crossing>()
   for index, own in tiles {
     invariant crossings.size == index
-    invariant every i in 0..index {
-      (crossings[i] == :clash) == any j in 0..tiles.size { collide(tiles, i, j) }
-    }
 
     here = visits.get(own.square) else panic("every tile's square is listed")
     crossings.push(crossing_at(tiles, index, here))

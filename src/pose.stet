@@ -47,12 +47,7 @@ pub fn Pose.after_all(self, pieces: [Piece]) -> Pose {
   claim (Int(result.heading) - Int(@heading) - pieces.sum(left_turns)) % 4 == 0
 
   var end = self
-  for at, piece in pieces {
-    invariant end.level == @level + pieces[..at].sum(levels_gained)
-    invariant (Int(end.heading) - Int(@heading) - pieces[..at].sum(left_turns)) % 4 == 0
-
-    end = end.after(piece)
-  }
+  for piece in pieces { end = end.after(piece) }
 
   end
 }

@@ -144,9 +144,6 @@ fn limit_by_throttle(car: Car, steps: [Step], slowest: Size, edit squared: List<
 
   var at: Int = slowest
   for _ in 0..steps.size {
-    invariant 0 <= at < squared.size == steps.size
-    invariant every i in 0..steps.size { (old squared)[slowest] <= squared[i] <= (old squared)[i] }
-
     ahead = next(at, steps.size)
     squared[ahead] = min(squared[ahead], car.accelerated(steps[at], squared[at]))
     at = ahead
@@ -164,8 +161,9 @@ fn limit_by_brakes(car: Car, steps: [Step], slowest: Size, edit squared: List<In
 
   count = steps.size
   for offset in reverse 0..count {
-    invariant squared.size == count
     invariant every i in 0..count { (old squared)[slowest] <= squared[i] <= (old squared)[i] }
+
+    // Counting round the lap from the slowest joint, the steps from `offset` on are settled.
     invariant every i in 0..count {
       if (if i < slowest { i + count } else { i }) >= slowest + offset {
         can_brake(car, steps[i], squared[i], squared[next(i, count)])

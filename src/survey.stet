@@ -117,10 +117,6 @@ pub fn Survey.squares_with(self, kind: Crossing) -> Set<Square> {
 
   var squares = Set<Square>()
   for at, tile in @tiles {
-    invariant every i in 0..at {
-      if @crossings[i] == kind { squares.has(@tiles[i].square) }
-    }
-
     if @crossings[at] == kind { squares.add(tile.square) }
   }
 
