@@ -82,3 +82,11 @@ test "e exports a picture that's named after the design" {
   expect main() == 0 and Stdout.out.contains("Exported track.svg")
   expect Fs.files["track.svg"].contains(">Closed<")
 }
+
+test "the picture's caption gives the gap" {
+  run_as_written()
+  Stdin.after(1s, "s++++++he")
+  Stdin.after(2s, "q")
+  expect main() == 0
+  expect Fs.files["track.svg"].contains(">Open: the start is 320 m west, 40 m south, 180° round<")
+}

@@ -20,11 +20,17 @@ test "a gap in height alone keeps it open" {
 }
 
 test "a gap in heading alone keeps it open" {
+  pieces: List<Piece> = [:straight(1), left, right, right, right, :straight(2)]
+  expect not is_closed(pieces) and start.after_all(pieces).gap_text() == "180° round"
+}
+
+test "reaching the first square from the side keeps it open" {
   pieces: List<Piece> = [:straight(1), right, right, right]
-  expect not is_closed(pieces) and start.after_all(pieces).gap_text() == "90° right"
+  expect not is_closed(pieces)
+  expect start.after_all(pieces).gap_text() == "20 m west, 20 m north, 90° right"
 }
 
 test "the gap names each thing that's off" {
   end = start.after_all([:ramp(:down, 1), :bend(:right, :fast)])
-  expect end.gap_text() == "120 m west, 120 m north, 3 m up, 90° left"
+  expect end.gap_text() == "140 m west, 100 m north, 3 m up, 90° left"
 }

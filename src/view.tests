@@ -17,6 +17,8 @@ fn frame_after(keys: Str) -> tui.Frame {
 
 fn screen_after(keys: Str) -> Text { frame_after(keys).text() }
 
+fn closure_line(screen: Str) -> Text { screen.lines()[21] }
+
 // Returns the titles in the list, without the columns to their right.
 fn rows_after(keys: Str) -> List<Text> {
   screen_after(keys).lines()[1..13].filter_map(line => {
@@ -29,6 +31,24 @@ test "the screen lists the pieces and measures the gap" {
   screen = screen_after("su")
   expect screen.contains("straight 80 m") and screen.contains("ramp up 6 m")
   expect screen.contains("Open: the start is 160 m west, 6 m down")
+}
+
+test "the gap is right whichever way the road ends up heading" {
+  (keys, gap) = each(
+    ("s++++++h", "320 m west, 40 m south, 180° round"),
+    ("s++++++hs++++++", "40 m south, 180° round"),
+    ("sl", "140 m west, 60 m south, 90° right"),
+    ("d-r+", "140 m west, 100 m north, 3 m up, 90° left"),
+    ("lll", "60 m east, 60 m south, 90° left"),
+    ("s-r-r-r-", "20 m west, 20 m north, 90° right"),
+    ("s-l-r-r-r-s", "180° round"),
+    ("su", "160 m west, 6 m down"),
+  )
+  expect closure_line(screen_after(keys)) == "Open: the start is {gap}"
+}
+
+test "a circuit can be closed by hand from the gap" {
+  expect closure_line(screen_after("s++++++hs++++++h")) == "Closed"
 }
 
 test "an oval is closed" { expect screen_after("sllsll").contains("Closed") }
