@@ -45,9 +45,14 @@ pub fn Pose.after(self, piece: Piece) -> Pose {
 pub fn Pose.after_all(self, pieces: [Piece]) -> Pose {
   claim result.level == @level + pieces.sum(levels_gained)
   claim (Int(result.heading) - Int(@heading) - pieces.sum(left_turns)) % 4 == 0
+  claim if self == start { result.is_at(road_end(pieces)) }
 
   var end = self
-  for piece in pieces { end = end.after(piece) }
+  for at, piece in pieces {
+    invariant if self == start { end.is_at(road_end(pieces[..at])) }
+
+    end = end.after(piece)
+  }
 
   end
 }
@@ -56,6 +61,9 @@ pub fn is_closed(pieces: [Piece]) -> Bool {
   spec end = start.after_all(pieces)
   claim result
     == (pieces.size > 0 and end.x == 0 and end.y == 0 and end.level == 0 and end.heading == :east)
+
+  // That's when the road really ends on the start line.
+  claim result == (pieces.size > 0 and road_end(pieces) == road_end([]))
 
   // The car never meets a step or a kink at the start line.
   claim if result {
@@ -81,6 +89,57 @@ spec fn left_turns(piece: Piece) -> Int {
   }
 }
 
+// A place on the center line, in meters from the middle of the start line.
+spec data Place { east: Int, north: Int, up: Int, heading: Heading }
+
+// Where a car ends up if it drives along the pieces, by their sizes in meters and with no grid.
+spec fn road_end(pieces: [Piece]) -> Place {
+  last = pieces.last() else return Place { east: 0, north: 0, up: 0, heading: :east }
+  from = road_end(pieces[..pieces.size - 1])
+  match last {
+    :straight(length) | :ramp(_, length) => Place {
+      east: from.east + 40 * length * from.heading.x,
+      north: from.north + 40 * length * from.heading.y,
+      up: from.up + 3 * levels_gained(last),
+      heading: from.heading,
+    }
+    // A quarter circle goes one radius along the old heading, and one along the new.
+    :bend(side, curve) => {
+      heading = from.heading.turned(side)
+      Place {
+        east: from.east + curve.radius_meters() * (from.heading.x + heading.x),
+        north: from.north + curve.radius_meters() * (from.heading.y + heading.y),
+        up: from.up,
+        heading,
+      }
+    }
+  }
+}
+
+spec fn Pose.is_at(self, place: Place) -> Bool {
+  place.east == 40 * @x + 20 - 20 * @heading.x
+    and place.north == 40 * @y - 20 * @heading.y
+    and place.up == 3 * @level
+    and place.heading == @heading
+}
+
+// How far the road's end is from the start line, in meters, and which way it faces.
+pub data Gap { east: Int, north: Int, up: Int, heading: Heading }
+
+pub fn gap(pieces: [Piece]) -> Gap {
+  spec place = road_end(pieces)
+  claim result.east == place.east and result.north == place.north
+  claim result.up == place.up and result.heading == place.heading
+
+  end = start.after_all(pieces)
+  Gap {
+    east: end.x * square_meters,
+    north: end.y * square_meters,
+    up: end.level * level_meters,
+    heading: end.heading,
+  }
+}
+
 table turn_to_start(heading: Heading) -> Str? {
   :east  => none
   :north => "90° right"
@@ -89,12 +148,14 @@ table turn_to_start(heading: Heading) -> Str? {
 }
 
 // Says how to get from here to the start, as in "80 m west, 3 m down, 90° left".
-pub fn Pose.gap_text(self) -> Text {
+pub fn Gap.text(self) -> Text {
+  claim result.is_empty() == (@east == 0 and @north == 0 and @up == 0 and @heading == :east)
+
   var parts = List<Text>()
   for (meters, if_over, if_under) in [
-    (@x * square_meters, "west", "east"),
-    (@y * square_meters, "south", "north"),
-    (@level * level_meters, "down", "up"),
+    (@east, "west", "east"),
+    (@north, "south", "north"),
+    (@up, "down", "up"),
   ] {
     if meters != 0 {
       parts.push("{meters.abs()} m {if meters > 0 { if_over } else { if_under }}")

@@ -142,8 +142,10 @@ pub fn Survey.meters_to(self, step: Size) -> Int { @steps[..step].sum(each => ea
 pub fn Survey.passing_places(self) -> List<Zone> { @zones.filter(zone => zone.is_passing_place()) }
 
 pub fn Survey.closure_text(self) -> Text {
+  claim (result == "Closed") == @is_closed
+
   if @pieces.is_empty() { return "No track yet" }
-  if @is_closed { "Closed" } else { "Open: the start is {@end.gap_text()}" }
+  if @is_closed { "Closed" } else { "Open: the start is {pose.gap(@pieces).text()}" }
 }
 
 // This is none if every crossing has enough headroom.

@@ -1,5 +1,8 @@
 // A Session runs the view with no terminal.
 import ./design { Design }
+import ./export
+import ./outline { Outline }
+import ./samples { Sketch, built }
 
 const up = "\x1b[A"
 const shift_up = "\x1b[1;2A"
@@ -45,6 +48,44 @@ test "the gap is right whichever way the road ends up heading" {
     ("su", "160 m west, 6 m down"),
   )
   expect closure_line(screen_after(keys)) == "Open: the start is {gap}"
+}
+
+// Walks the map's dotted line, from the road's end to the start, and then turns to face east.
+fn way_back(survey: Survey) -> List<Text> {
+  (from, to) = (survey.line[survey.steps.size], survey.line[0])
+  climbed =
+    survey.pieces.sum(piece => if piece is :ramp(slope, n) { 3 * n * slope.sign } else { 0 })
+  lefts = survey.pieces.sum(piece => if piece is :bend(side, _) { side.sign } else { 0 })
+  legs = [
+    (from.x - to.x, "west"),
+    (to.x - from.x, "east"),
+    (from.y - to.y, "south"),
+    (to.y - from.y, "north"),
+    (F64(climbed), "down"),
+    (F64(-climbed), "up"),
+  ]
+  var parts: List<Text> = legs.filter(leg => leg.0 > 0.0).map(leg => "{leg.0} m {leg.1}")
+  if lefts % 4 != 0 {
+    parts.push(["90° right", "180° round", "90° left"][lefts.floor_mod(4) - 1])
+  }
+
+  parts
+}
+
+test "the screen and the picture give the way back along the dotted line" (sketch: Sketch) {
+  design = Design { outline: Outline.of(built(sketch)) }
+  var app = App.new(design), session = ui.Session.new((80, 24))
+  parts = way_back(app.editor.survey.value)
+  expected: Text = if sketch.is_empty() {
+    "No track yet"
+  } else if parts.is_empty() {
+    "Closed"
+  } else {
+    "Open: the start is {parts.join(", ")}"
+  }
+
+  expect closure_line(render(edit session, edit app).text()) == expected
+  expect export.svg(design).contains(">{expected}<")
 }
 
 test "a circuit can be closed by hand from the gap" {
