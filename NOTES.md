@@ -7,16 +7,18 @@ SPEC.md is a short brief, so these were decided here. The owner may want them ot
 - **What is the speed on a track that isn't closed?** The car starts from rest, and stops where the road ends. A closed circuit gets a flying lap.
 
 ## Rules that must always hold
-1. My circuit is called closed only when its end meets its start exactly, in position, heading and height.
+1. My circuit is called closed only when its end meets its start exactly, in position, heading and height, and an open one always names what is off.
 2. Every crossing without enough headroom is marked.
 3. The estimated speed never exceeds a bend's limit.
 4. The estimate never needs harder braking than the car has, even across the start line.
 5. A run of pieces that I'm offered really closes the circuit.
 6. Reordering and nesting never lose or change a piece.
 7. My work isn't lost: an edit can be undone, and a file that the program can't read, or that someone else changed, is never overwritten.
+8. The gap that I'm shown is the true distance from the end of my road to the start line, whichever way the road ends up heading.
 
 ## Other rules
 - The track starts at height 0, heading east, and may go below that height.
+- The gap is measured on the ground, from the middle of the road's far end to the middle of the start line: the two ends of the map's dotted line. It can be an odd multiple of 20 m. It's given as east or west, north or south, height and then the turn, and a part that's zero is left out. The screen and the picture give the same gap.
 - A straight or a ramp is 1 to 50 squares long. Bends have a radius of 20 m (tight), 60 m (medium), 100 m (fast) or 140 m (sweeping).
 - A new piece goes below the selection: first inside an unfolded section, or after a folded one. Hairpins, chicanes and closing runs arrive folded.
 - Moving up or down stays inside a section. Moving out puts the row just after its section, which changes the road unless it was the last.

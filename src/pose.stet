@@ -15,7 +15,8 @@ pub fn Heading.turned(self, side: Side) -> Heading {
   }
 }
 
-// A joint between two pieces. (x, y) is the square that the car is about to enter.
+// A joint between two pieces. (x, y) is the square that the car is about to enter, so the joint
+// itself is half a square behind that square's middle.
 pub data Pose { x: Int, y: Int, level: Int, heading: Heading }
 
 pub const start = Pose { x: 0, y: 0, level: 0, heading: :east }
@@ -132,9 +133,10 @@ pub fn gap(pieces: [Piece]) -> Gap {
   claim result.up == place.up and result.heading == place.heading
 
   end = start.after_all(pieces)
+  half_square = square_meters / 2
   Gap {
-    east: end.x * square_meters,
-    north: end.y * square_meters,
+    east: end.x * square_meters - (end.heading.x - start.heading.x) * half_square,
+    north: end.y * square_meters - (end.heading.y - start.heading.y) * half_square,
     up: end.level * level_meters,
     heading: end.heading,
   }
