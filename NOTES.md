@@ -1,10 +1,7 @@
 # Notes
 
 ## Open questions
-SPEC.md is a short brief, so these were decided here. The owner may want them otherwise.
-- **How large is the grid, and how much headroom is enough?** A square is 40 m, a ramp rises 3 m in each square, and a crossing needs 6 m. Every bend is a right angle.
-- **What is a crossing?** Any grid square that the road's center line passes through twice. That errs on the side of marking: two wide bends that share a square are marked even if they don't touch, and a ramp fills its square from its foot to its top.
-- **What is the speed on a track that isn't closed?** The car starts from rest, and stops where the road ends. A closed circuit gets a flying lap.
+None.
 
 ## Rules that must always hold
 1. My circuit is called closed only when its end meets its start exactly, in position, heading and height, and an open one always names what is off.
@@ -17,6 +14,9 @@ SPEC.md is a short brief, so these were decided here. The owner may want them ot
 8. The gap that I'm shown is the true distance from the end of my road to the start line, whichever way the road ends up heading.
 
 ## Other rules
+- A square of the grid is 40 m, a ramp rises 3 m in each square, and a crossing needs 6 m of headroom. Every bend is a right angle.
+- A crossing is any grid square that the road's center line passes through twice. That errs on the side of marking: two wide bends that share a square are marked even if they don't touch, and a ramp fills its square from its foot to its top.
+- On an open track, the car starts from rest, and stops where the road ends. A closed circuit gets a flying lap.
 - The track starts at height 0, heading east, and may go below that height.
 - The gap is measured on the ground, from the middle of the road's far end to the middle of the start line: the two ends of the map's dotted line. It can be an odd multiple of 20 m. It's given as east or west, north or south, height and then the turn, and a part that's zero is left out. The screen and the picture give the same gap.
 - A straight or a ramp is 1 to 50 squares long. Bends have a radius of 20 m (tight), 60 m (medium), 100 m (fast) or 140 m (sweeping).
