@@ -117,6 +117,7 @@ spec fn road_end(pieces: [Piece]) -> Place {
   }
 }
 
+// The start line is 20 m west of the first square's middle, and a joint is 20 m behind its own.
 spec fn Pose.is_at(self, place: Place) -> Bool {
   place.east == 40 * @x + 20 - 20 * @heading.x
     and place.north == 40 * @y - 20 * @heading.y
@@ -149,7 +150,7 @@ table turn_to_start(heading: Heading) -> Str? {
   :south => "90° left"
 }
 
-// Says how to get from here to the start, as in "80 m west, 3 m down, 90° left".
+// Says how to get from the road's end to the start, as in "80 m west, 3 m down, 90° left".
 pub fn Gap.text(self) -> Text {
   claim result.is_empty() == (@east == 0 and @north == 0 and @up == 0 and @heading == :east)
 
