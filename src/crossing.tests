@@ -102,3 +102,13 @@ test "wherever a road 12 m wide overlaps itself too low, there's a clash" (sketc
     }
   }
 }
+
+test "any other square that's driven through twice is a bridge" (sketch: Sketch) {
+  pieces = built(sketch)
+  var passages = drive(pieces).map(spot => (spot.piece, square_of(spot)))
+  passages.dedup()
+  crossings = find(tiles(start, pieces))
+  for at, (_, square) in passages {
+    expect (crossings[at] == :alone) == (passages.count(other => other.1 == square) == 1)
+  }
+}

@@ -46,11 +46,11 @@ pub fn Pose.after(self, piece: Piece) -> Pose {
 pub fn Pose.after_all(self, pieces: [Piece]) -> Pose {
   claim result.level == @level + pieces.sum(levels_gained)
   claim (Int(result.heading) - Int(@heading) - pieces.sum(left_turns)) % 4 == 0
-  claim if self == start { result.is_at(road_end(pieces)) }
+  claim if self == start { result.place() == road_end(pieces) }
 
   var end = self
   for at, piece in pieces {
-    invariant if self == start { end.is_at(road_end(pieces[..at])) }
+    invariant if self == start { end.place() == road_end(pieces[..at]) }
 
     end = end.after(piece)
   }
@@ -91,10 +91,10 @@ spec fn left_turns(piece: Piece) -> Int {
 }
 
 // A place on the center line, in meters from the middle of the start line.
-spec data Place { east: Int, north: Int, up: Int, heading: Heading }
+pub spec data Place { east: Int, north: Int, up: Int, heading: Heading }
 
 // Where a car ends up if it drives along the pieces, by their sizes in meters and with no grid.
-spec fn road_end(pieces: [Piece]) -> Place {
+pub spec fn road_end(pieces: [Piece]) -> Place {
   last = pieces.last() else return Place { east: 0, north: 0, up: 0, heading: :east }
   from = road_end(pieces[..pieces.size - 1])
   match last {
@@ -118,11 +118,13 @@ spec fn road_end(pieces: [Piece]) -> Place {
 }
 
 // The start line is 20 m west of the first square's middle, and a joint is 20 m behind its own.
-spec fn Pose.is_at(self, place: Place) -> Bool {
-  place.east == 40 * @x + 20 - 20 * @heading.x
-    and place.north == 40 * @y - 20 * @heading.y
-    and place.up == 3 * @level
-    and place.heading == @heading
+pub spec fn Pose.place(self) -> Place {
+  Place {
+    east: 40 * @x + 20 - 20 * @heading.x,
+    north: 40 * @y - 20 * @heading.y,
+    up: 3 * @level,
+    heading: @heading,
+  }
 }
 
 // How far the road's end is from the start line, in meters, and which way it faces.

@@ -2,6 +2,7 @@
 import math { pi }
 import ./braking { Effort, Zone }
 import ./crossing { Crossing, Square, Tile }
+import ./ground
 import ./piece { Piece, square_meters }
 import ./pose { Pose }
 import ./speed { Car, Step }
@@ -27,6 +28,7 @@ pub type Survey {
 }
   claim @is_closed == pose.is_closed(@pieces)
   claim @tiles == crossing.tiles(pose.start, @pieces)
+  claim crossing.follow_road(@tiles, @pieces)
   claim @crossings.size == @tiles.size
   claim every i in 0..@tiles.size {
     (@crossings[i] == :clash) == any j in 0..@tiles.size { crossing.collide(@tiles, i, j) }
@@ -115,8 +117,19 @@ pub fn Survey.squares_with(self, kind: Crossing) -> Set<Square> {
     if @crossings[i] == kind { result.has(@tiles[i].square) }
   }
 
+  // The clashes are just the squares where the road on the ground has too little headroom.
+  claim every square: Square {
+    if kind == :clash { result.has(square) == ground.is_too_low(@pieces, square) }
+  } by {
+    crossing.collisions_are_real(@tiles, @pieces, square)
+  }
+
   var squares = Set<Square>()
   for at, tile in @tiles {
+    invariant every square in squares {
+      any i in 0..at { @crossings[i] == kind and @tiles[i].square == square }
+    }
+
     if @crossings[at] == kind { squares.add(tile.square) }
   }
 
@@ -150,6 +163,8 @@ pub fn Survey.closure_text(self) -> Text {
 
 // This is none if every crossing has enough headroom.
 pub fn Survey.clash_text(self) -> Text? {
+  claim (result is none) == every square: Square { not ground.is_too_low(@pieces, square) }
+
   count = @squares_with(:clash).size
   if count == 0 { none } else { "no headroom in {count.with_noun("square", "squares")}" }
 }
