@@ -24,10 +24,34 @@ pub fn step_count(piece: Piece) -> Int {
   }
 }
 
+// Each piece in turn has all of its steps, and there are no others.
+pub spec fn cover(steps: [Step], pieces: [Piece]) -> Bool {
+  steps.size == pieces.sum(step_count) and every position, piece in pieces {
+    every part in 0..step_count(piece) {
+      steps.get(pieces[..position].sum(step_count) + part) is some(step)
+        and step.piece == piece
+        and step.position == position
+        and step.part == part
+    }
+  }
+}
+
 pub fn steps(pieces: [Piece]) -> List<Step> {
+  claim cover(result, pieces)
+
   var all = List<Step>()
   for position, piece in pieces {
-    for part in 0..step_count(piece) { all.push(Step { piece, position, part }) }
+    invariant cover(all, pieces[..position])
+
+    spec before = all
+    for part in 0..step_count(piece) {
+      invariant all.size == before.size + part and before.is_prefix_of(all)
+      invariant every done in 0..part {
+        all[before.size + done] == Step { piece, position, part: done }
+      }
+
+      all.push(Step { piece, position, part })
+    }
   }
 
   all
@@ -46,6 +70,23 @@ pub fn Step.length(self) -> Int { step_length(@piece) }
 
 fn Step.rise(self) -> Int {
   if @piece is :ramp(slope, _) { 75 * slope.sign } else { 0 }
+}
+
+// A piece's steps climb as far as it does. They're never longer than it, nor 0.1% shorter.
+pub proof fn steps_measure_the_piece(step: Step) {
+  spec length = step_count(step.piece) * step.length()
+  spec rise = step_count(step.piece) * step.rise()
+  claim match step.piece {
+    :straight(squares) => length == 4000 * squares and rise == 0
+    // A square of ramp is √(4000² + 300²) cm long, which is between 4011 and 4012.
+    :ramp(slope, squares) => 4012 * squares * 999 <= length * 1000
+      and length <= 4011 * squares
+      and rise == 300 * squares * slope.sign
+    // A quarter circle is π/2 times its radius, which is between 1.5707 and 1.5708.
+    :bend(_, curve) => 15_708 * curve.radius_meters() * 999 <= length * 100_000
+      and length * 100 <= 15_707 * curve.radius_meters()
+      and rise == 0
+  }
 }
 
 fn Car.limit(self, step: Step) -> Int {
@@ -176,7 +217,13 @@ fn limit_by_brakes(car: Car, steps: [Step], slowest: Size, edit squared: List<In
 }
 
 // This rounds down, so that a speed that's shown is never above a limit either.
-pub fn km_per_hour(squared: Int) -> Int { squared.isqrt() * 36 / 1000 }
+pub fn km_per_hour(squared: Int) -> Int {
+  // 1 km/h is 1000/36 cm/s. It's never too high, nor too low by more than 1.04 km/h.
+  claim (1000 * result) * (1000 * result) <= 36 * 36 * squared
+  claim 36 * 36 * squared < (1000 * result + 1040) * (1000 * result + 1040)
+
+  squared.isqrt() * 36 / 1000
+}
 
 pub fn lap_seconds(steps: [Step], squared: [Int]) -> F64 {
   var seconds = 0.0

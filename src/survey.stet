@@ -34,6 +34,7 @@ pub type Survey {
     (@crossings[i] == :clash) == any j in 0..@tiles.size { crossing.collide(@tiles, i, j) }
   }
   claim @steps == speed.steps(@pieces)
+  claim speed.cover(@steps, @pieces)
   claim speed.is_drivable(@car, @steps, @squared_speeds)
 
 pub fn Survey.of(pieces: [Piece], car: Car) -> Survey {
