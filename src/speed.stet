@@ -5,6 +5,8 @@
 // both ends of a step holds all along it.
 import ./piece { Piece }
 
+part proofs/speed
+
 // `top_speed` is in cm/s. The others are in cm/s²: sideways, slowing, and pulling away from rest.
 pub table Car | top_speed: Int | grip: Int | brakes: Int | traction: Int {
   touring     | 7000           | 1300      | 1100        | 600
@@ -100,7 +102,13 @@ fn Car.braking(self, step: Step) -> Int { 2 * (@brakes * step.length() + gravity
 // The squared speed after a step at full throttle. The pull fades to nothing at top speed.
 fn Car.accelerated(self, step: Step, squared: Int) -> Int {
   require 0 <= squared <= @top_speed * @top_speed
-  claim result >= squared
+  claim squared <= result <= @top_speed * @top_speed
+  claim every exit: Int {
+    can_accelerate(self, step, squared, exit) == (exit <= result)
+  } by {
+    cases self
+    cases step.piece
+  }
 
   top = @top_speed * @top_speed
   pull = 2 * (@traction * step.length() - gravity * step.rise())
@@ -147,10 +155,48 @@ pub spec fn is_drivable(car: Car, steps: [Step], squared: [Int]) -> Bool {
   }
 }
 
+// The engine can supply what the car gains. Its pull, less the climb, fades to nothing at top
+// speed.
+spec fn can_accelerate(car: Car, step: Step, entry: Int, exit: Int) -> Bool {
+  top = car.top_speed * car.top_speed
+  pull = match step.piece {
+    :straight(_) => 2 * car.traction * 1000
+    :bend(_, _) => 2 * car.traction * 1047
+    :ramp(:up, _) => 2 * car.traction * 1002 - 2 * 981 * 75
+    :ramp(:down, _) => 2 * car.traction * 1002 + 2 * 981 * 75
+  }
+
+  (exit - entry) * top <= pull * (top - entry)
+}
+
+// The car could really drive these speeds: they ask too much of neither tires, brakes nor engine.
+pub spec fn is_possible(car: Car, steps: [Step], is_closed: Bool, squared: [Int]) -> Bool {
+  is_drivable(car, steps, squared)
+    and (is_closed or steps.is_empty() or squared[0] == 0)
+    and every i in 0..steps.size {
+      exit = if i == steps.size - 1 { squared[0] } else { squared[i + 1] }
+      0 <= squared[i] <= car.top_speed * car.top_speed
+        and can_accelerate(car, steps[i], squared[i], exit)
+    }
+}
+
+// No possible lap is faster than these speeds at any point.
+pub spec fn is_unbeaten(car: Car, steps: [Step], is_closed: Bool, squared: [Int]) -> Bool {
+  squared.size == steps.size and every rival: List<Int> {
+    if is_possible(car, steps, is_closed, rival) {
+      every i in 0..steps.size { rival[i] <= squared[i] }
+    }
+  }
+}
+
 // Returns the squared speed at the start of each step. An open track is treated as a lap with a
 // stop at the line, so the car starts from rest and stops where the road ends.
 pub fn estimate(car: Car, steps: [Step], is_closed: Bool) -> List<Int> {
   claim is_drivable(car, steps, result)
+
+  // It's the fastest lap that the car could drive.
+  claim is_possible(car, steps, is_closed, result)
+  claim is_unbeaten(car, steps, is_closed, result)
 
   // On a circuit, the car is never slower than in the tightest kind of bend.
   claim if is_closed {
@@ -162,6 +208,7 @@ pub fn estimate(car: Car, steps: [Step], is_closed: Bool) -> List<Int> {
   var squared = joint_limits(car, steps)
   if steps.is_empty() { return squared }
   if not is_closed { squared[0] = 0 }
+  prove is_unbeaten(car, steps, is_closed, squared)
 
   // Nothing can lower the speed at the slowest joint, so one lap each way from there settles all
   // the others, wherever the start line is.
@@ -172,6 +219,16 @@ pub fn estimate(car: Car, steps: [Step], is_closed: Bool) -> List<Int> {
 }
 
 fn joint_limits(car: Car, steps: [Step]) -> List<Int> {
+  claim every is_closed: Bool { is_unbeaten(car, steps, is_closed, result) } by {
+    prove every rival: List<Int> {
+      every i in 0..steps.size {
+        if is_possible(car, steps, is_closed, rival) {
+          holds_the_road(car, steps[previous(i, steps.size)], rival[i])
+        }
+      }
+    }
+  }
+
   List.filled_by(steps.size, at => {
     min(car.limit(steps[previous(at, steps.size)]), car.limit(steps[at]))
   })
@@ -179,12 +236,44 @@ fn joint_limits(car: Car, steps: [Step]) -> List<Int> {
 
 fn limit_by_throttle(car: Car, steps: [Step], slowest: Size, edit squared: List<Int>) {
   proved require slowest < squared.size == steps.size
-  proved require every each in squared { squared[slowest] <= each }
+  proved require every each in squared {
+    0 <= squared[slowest] <= each <= car.top_speed * car.top_speed
+  }
+
   claim squared.size == steps.size
   claim every i in 0..steps.size { (old squared)[slowest] <= squared[i] <= (old squared)[i] }
+  claim every i in 0..steps.size {
+    can_accelerate(car, steps[i], squared[i], squared[next(i, steps.size)])
+  }
+
+  claim every is_closed: Bool {
+    if is_unbeaten(car, steps, is_closed, old squared) {
+      is_unbeaten(car, steps, is_closed, squared)
+    }
+  }
 
   var at: Int = slowest
-  for _ in 0..steps.size {
+  for offset in 0..steps.size {
+    invariant at
+      == if slowest + offset < steps.size {
+        slowest + offset
+      } else {
+        slowest + offset - steps.size
+      }
+
+    invariant every i in 0..steps.size { (old squared)[slowest] <= squared[i] <= (old squared)[i] }
+    invariant every i in 0..steps.size {
+      if (if i < slowest { i + steps.size } else { i }) < slowest + offset {
+        can_accelerate(car, steps[i], squared[i], squared[next(i, steps.size)])
+      }
+    }
+
+    invariant every is_closed: Bool {
+      if is_unbeaten(car, steps, is_closed, old squared) {
+        is_unbeaten(car, steps, is_closed, squared)
+      }
+    }
+
     ahead = next(at, steps.size)
     squared[ahead] = min(squared[ahead], car.accelerated(steps[at], squared[at]))
     at = ahead
@@ -193,11 +282,26 @@ fn limit_by_throttle(car: Car, steps: [Step], slowest: Size, edit squared: List<
 
 fn limit_by_brakes(car: Car, steps: [Step], slowest: Size, edit squared: List<Int>) {
   proved require slowest < squared.size == steps.size
-  proved require every each in squared { squared[slowest] <= each }
+  proved require every each in squared {
+    0 <= squared[slowest] <= each <= car.top_speed * car.top_speed
+  }
+
   claim squared.size == steps.size
   claim every i in 0..steps.size { (old squared)[slowest] <= squared[i] <= (old squared)[i] }
   claim every i in 0..steps.size {
     can_brake(car, steps[i], squared[i], squared[next(i, steps.size)])
+  }
+
+  claim every i in 0..steps.size {
+    if can_accelerate(car, steps[i], (old squared)[i], (old squared)[next(i, steps.size)]) {
+      can_accelerate(car, steps[i], squared[i], squared[next(i, steps.size)])
+    }
+  }
+
+  claim every is_closed: Bool {
+    if is_unbeaten(car, steps, is_closed, old squared) {
+      is_unbeaten(car, steps, is_closed, squared)
+    }
   }
 
   count = steps.size
@@ -208,6 +312,18 @@ fn limit_by_brakes(car: Car, steps: [Step], slowest: Size, edit squared: List<In
     invariant every i in 0..count {
       if (if i < slowest { i + count } else { i }) >= slowest + offset {
         can_brake(car, steps[i], squared[i], squared[next(i, count)])
+      }
+    }
+
+    invariant every i in 0..count {
+      if can_accelerate(car, steps[i], (old squared)[i], (old squared)[next(i, count)]) {
+        can_accelerate(car, steps[i], squared[i], squared[next(i, count)])
+      }
+    }
+
+    invariant every is_closed: Bool {
+      if is_unbeaten(car, steps, is_closed, old squared) {
+        is_unbeaten(car, steps, is_closed, squared)
       }
     }
 

@@ -36,6 +36,8 @@ pub type Survey {
   claim @steps == speed.steps(@pieces)
   claim speed.cover(@steps, @pieces)
   claim speed.is_drivable(@car, @steps, @squared_speeds)
+  claim speed.is_possible(@car, @steps, @is_closed, @squared_speeds)
+  claim speed.is_unbeaten(@car, @steps, @is_closed, @squared_speeds)
 
 pub fn Survey.of(pieces: [Piece], car: Car) -> Survey {
   claim result.pieces == pieces and result.car == car
