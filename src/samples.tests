@@ -16,3 +16,6 @@ pub fn built(sketch: [ShortPiece]) -> List<Piece> {
     :ramp(slope, length) => Piece.ramp(slope, length)
   })
 }
+
+// Pieces of any size, so that a straight can be long enough for top speed.
+pub type Track = List<Piece> where it.size <= 10

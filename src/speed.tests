@@ -1,6 +1,7 @@
 import math { pi }
 import ./piece
-import ./samples { Sketch, built, left }
+import ./physics
+import ./samples { Sketch, Track, built, left }
 
 fn shown_speeds(pieces: [Piece], is_closed: Bool = true) -> List<Int> {
   estimate(:touring, steps(pieces), is_closed).map(km_per_hour)
@@ -66,4 +67,41 @@ test "moving the start line changes no speed" (before: Sketch, after: Sketch, ca
   (first, second) = (steps(built(before)), steps(built(after)))
   lap = estimate(car, first + second, true)
   expect estimate(car, second + first, true) == lap[first.size..] + lap[..first.size]
+}
+
+// The estimate rounds lengths down by under 0.1%, which takes half as much off a speed.
+test "the speeds and the time are the model's" (track: Track, car: Car, is_closed: Bool) {
+  road = physics.stretches(track)
+  expected = physics.lap(car, road, is_closed)
+  squared = estimate(car, steps(track), is_closed)
+  expect squared.size == expected.size
+
+  var seconds = 0.0
+  for at, speed in expected {
+    expect 0.9995 * speed <= F64(squared[at]).sqrt() / 100.0 <= speed + 1e-9
+    seconds += 2.0 * road[at].meters / (speed + expected[(at + 1) % road.size])
+  }
+
+  expect (lap_seconds(steps(track), squared) - seconds).abs() <= 0.001 * seconds
+}
+
+test "each car takes each bend at its limit, which for the kart may be its top speed" {
+  (car, limits) = each(
+    (Car.touring, [58, 100, 129, 153]),
+    (Car.formula, [82, 142, 183, 217]),
+    (Car.kart, [60, 104, 126, 126]),
+  )
+  for curve in piece.Curve.all {
+    circle = steps(List.filled(4, Piece.bend(each(piece.Side.all), curve)))
+    expect estimate(car, circle, true).all(squared => km_per_hour(squared) == limits[Int(curve)])
+  }
+}
+
+test "a long run, even downhill, comes up to top speed and goes no faster" {
+  (car, top) = each((Car.touring, 252), (Car.formula, 324), (Car.kart, 126))
+  run = List.filled(4, each(Piece.straight(50), Piece.ramp(:down, 50), Piece.ramp(:up, 50)))
+  fastest = estimate(car, steps(run), false).map(km_per_hour).max() else 0
+
+  // The pull fades, so the last of the speed never comes.
+  expect fastest == top - 1
 }
