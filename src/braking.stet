@@ -1,7 +1,9 @@
 // Reads a lap's speeds for where the car brakes, and where one car might pass another.
-import ./speed { Step, km_per_hour, next, previous }
+import ./speed
+import ./speed { Car, Step, km_per_hour, next, previous }
 
-// `hold` is a bend that's taken at a steady speed.
+// `hold` is a bend that's taken steadily at the tires' limit. One that a car can take flat out is
+// `throttle`, even once it's at top speed.
 pub type Effort = throttle | hold | brake
 
 // An unbroken run of braking steps, which may cross the start line. It begins at step `first`.
@@ -31,22 +33,29 @@ pub fn Zone.label(self) -> Text {
 }
 
 // Returns what the car does in each step.
-pub fn efforts(steps: [Step], squared: [Int]) -> List<Effort> {
+pub fn efforts(car: Car, steps: [Step], squared: [Int]) -> List<Effort> {
   claim result.size == steps.size
   claim every i in 0..steps.size {
     (result[i] == :brake) == (squared[if i == steps.size - 1 { 0 } else { i + 1 }] < squared[i])
   }
 
+  // The driver only eases off where the tires couldn't hold any more speed.
+  claim every i in 0..steps.size {
+    (result[i] == :hold)
+      == (squared[next(i, steps.size)] == squared[i]
+        and not speed.holds_the_road(car, steps[i], squared[i] + 1))
+  }
+
   List.filled_by(steps.size, at => {
     change = squared[next(at, steps.size)] - squared[at]
     if change < 0 { return Effort.brake }
-    if change == 0 and steps[at].piece is :bend(_, _) { :hold } else { :throttle }
+    if change == 0 and car.is_at_grip_limit(steps[at], squared[at]) { :hold } else { :throttle }
   })
 }
 
 // Returns the zones in the order that they begin.
-pub fn zones(steps: [Step], squared: [Int]) -> List<Zone> {
-  effort = efforts(steps, squared)
+pub fn zones(car: Car, steps: [Step], squared: [Int]) -> List<Zone> {
+  effort = efforts(car, steps, squared)
   var found = List<Zone>()
   for at in 0..steps.size {
     if effort[at] == :brake and effort[previous(at, steps.size)] != :brake {

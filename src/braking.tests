@@ -2,10 +2,11 @@ import ./piece
 import ./piece { Piece }
 import ./samples { Sketch, built, left }
 import ./speed
+import ./survey { Survey }
 
 fn zones_of(pieces: [Piece], is_closed: Bool = true) -> List<Zone> {
   road = speed.steps(pieces)
-  zones(road, speed.estimate(:touring, road, is_closed))
+  zones(:touring, road, speed.estimate(:touring, road, is_closed))
 }
 
 fn passing_on_oval(length: Int, curve: piece.Curve) -> List<Bool> {
@@ -37,7 +38,7 @@ test "each braking step is in one zone" (sketch: Sketch, car: speed.Car, is_clos
   road = speed.steps(built(sketch))
   squared = speed.estimate(car, road, is_closed)
   var covered = List.filled(road.size, 0)
-  for zone in zones(road, squared) {
+  for zone in zones(car, road, squared) {
     var at: Int = zone.first, length = 0
     while length / 100 < zone.meters {
       covered[at] += 1
@@ -46,5 +47,12 @@ test "each braking step is in one zone" (sketch: Sketch, car: speed.Car, is_clos
     }
   }
 
-  expect covered == efforts(road, squared).map(effort => if effort == :brake { 1 } else { 0 })
+  expect covered == efforts(car, road, squared).map(effort => if effort == :brake { 1 } else { 0 })
+}
+
+test "a bend that the kart takes flat out at top speed is part of its run" {
+  fast = Piece.bend(:left, each(piece.Curve.fast, :sweeping))
+  survey = Survey.of([:straight(50), fast, :straight(3), left, :straight(1)], :kart)
+  expect survey.passing_places().map(zone => zone.label()) == ["125 to 60 km/h in 60 m"]
+  expect not survey.efforts[..survey.zones[0].first].has(:hold)
 }

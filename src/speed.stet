@@ -3,7 +3,7 @@
 // Lengths are in centimeters. Speeds are squared, in (cm/s)², because steady braking takes the same
 // amount off that in each centimeter. So the rules are exact in whole numbers, and what holds at
 // both ends of a step holds all along it.
-import ./piece { Piece }
+import ./piece { Curve, Piece }
 
 part proofs/speed
 
@@ -91,9 +91,15 @@ pub proof fn steps_measure_the_piece(step: Step) {
   }
 }
 
+fn Car.grip_limit(self, curve: Curve) -> Int { @grip * curve.radius_meters() * 100 }
+
 fn Car.limit(self, step: Step) -> Int {
   top = @top_speed * @top_speed
-  if step.piece is :bend(_, curve) { min(top, @grip * curve.radius_meters() * 100) } else { top }
+  if step.piece is :bend(_, curve) { min(top, @grip_limit(curve)) } else { top }
+}
+
+pub fn Car.is_at_grip_limit(self, step: Step, squared: Int) -> Bool {
+  step.piece is :bend(_, curve) and squared >= @grip_limit(curve)
 }
 
 // The most that the car can take off its squared speed in a step. That's less downhill.

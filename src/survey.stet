@@ -57,8 +57,8 @@ pub fn Survey.of(pieces: [Piece], car: Car) -> Survey {
     crossings: crossing.find(tiles),
     steps,
     squared_speeds,
-    efforts: braking.efforts(steps, squared_speeds),
-    zones: braking.zones(steps, squared_speeds),
+    efforts: braking.efforts(car, steps, squared_speeds),
+    zones: braking.zones(car, steps, squared_speeds),
     line,
     southwest,
     northeast,
