@@ -26,7 +26,7 @@ None.
 - Folding is saved, but isn't a step to undo. The undo history lasts until the program ends.
 - A closing run has at most 4 bends and 12 pieces, and is added at the end as a section. Up to 5 are offered, each with different bends: the fewest pieces first, and then the shortest. Runs that add a clash are offered, with a warning, only if the search finds no others.
 - The cars' figures are made up, and are in src/speed.stet. Slopes change braking and acceleration, and cornering doesn't reduce either.
-- A likely passing place is a braking zone that follows at least 200 m at full throttle and sheds at least 30% of the speed. The stop at the end of an open track isn't one.
+- A likely passing place is a braking zone that follows at least 200 m at full throttle and sheds at least 30% of the speed, going by the km/h that are shown. The stop at the end of an open track isn't one.
 - A bend only interrupts full throttle where the tires' limit holds the car's speed steady. The kart takes fast and sweeping bends flat out, so they count toward its run, and are green.
 - An export replaces any earlier NAME.svg, unless that's the design's own file. An open track can be exported, and its picture says that it's open. The picture names only the outermost sections.
 - A new file isn't created until the first change. If a save fails, or something else has changed the file, a warning stays on the screen and the save is tried again. If it still fails at the end, the design is printed and the exit code is 1.

@@ -58,3 +58,16 @@ fn picture_width(name: Str) -> F64 {
 test "a long name widens the picture" {
   expect picture_width("Long ".repeat(8)) > picture_width("A") + 400.0
 }
+
+test "the picture marks the passing places of the design's own car" {
+  (car, curve, count) = each(
+    (speed.Car.touring, piece.Curve.sweeping, 2),
+    (speed.Car.formula, piece.Curve.sweeping, 0),
+    (speed.Car.formula, piece.Curve.medium, 2),
+    (speed.Car.kart, piece.Curve.medium, 0),
+    (speed.Car.kart, piece.Curve.tight, 2),
+  )
+  half: List<Piece> = [:straight(12), :bend(:left, curve), :bend(:left, curve)]
+  picture = svg(Design { car, outline: Outline.of(half + half) })
+  expect picture.count(": pass at ") == count and picture.count("<circle") == 1 + count
+}
