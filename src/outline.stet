@@ -5,6 +5,8 @@
 import json { Json }
 import ./piece { Piece }
 
+part proofs/outline
+
 pub data Section { name: Text, is_folded: Bool = false }
 pub type Entry = piece(Piece) | section(Section)
 pub data Row { depth: Size, entry: Entry }
@@ -43,10 +45,55 @@ pub fn pieces_in(rows: [Row]) -> List<Piece> {
   rows.filter_map(row => if row.entry is :piece(piece) { piece } else { none })
 }
 
+// The row at `inner` is in the section whose heading is at `outer`, however deeply.
+pub spec fn is_inside(rows: [Row], inner: Int, outer: Int) -> Bool {
+  0 <= outer < inner < rows.size
+    and every k in outer + 1..inner + 1 { rows[k].depth > rows[outer].depth }
+}
+
+// The rows from `first` up to `end` are one whole block.
+pub spec fn is_block(rows: [Row], first: Int, end: Int) -> Bool {
+  0 <= first < end <= rows.size
+    and (every k in first + 1..end { rows[k].depth > rows[first].depth })
+    and (end == rows.size or rows[end].depth <= rows[first].depth)
+}
+
+// The blocks at `first` and `second` are neighbors in the same section.
+spec fn are_neighbors(rows: [Row], first: Int, second: Int) -> Bool {
+  is_block(rows, first, second) and second < rows.size and rows[first].depth == rows[second].depth
+}
+
+// Where a row ends up if those from `first` to `middle` change places with those from there to
+// `end`.
+spec fn moved(at: Int, first: Int, middle: Int, end: Int) -> Int {
+  if first <= at < middle {
+    at + end - middle
+  } else if middle <= at < end {
+    at + first - middle
+  } else {
+    at
+  }
+}
+
+// Two neighboring blocks have changed places whole, and every row is in just the sections that it
+// was in.
+pub spec fn is_swap(before: [Row], after: [Row], first: Int, middle: Int, end: Int) -> Bool {
+  are_neighbors(before, first, middle)
+    and is_block(before, middle, end)
+    and after == before[..first] + before[middle..end] + before[first..middle] + before[end..]
+    and every inner in 0..before.size {
+      every outer in 0..before.size {
+        is_inside(after, moved(inner, first, middle, end), moved(outer, first, middle, end))
+          == is_inside(before, inner, outer)
+      }
+    }
+}
+
 // Returns the position after the block that begins at `at`.
 pub fn Outline.block_end(self, at: Size) -> Size {
   require at < @rows.size
   claim at < result <= @rows.size
+  claim is_block(@rows, at, result)
 
   var end = at + 1
   while end < @rows.size and @rows[end].depth > @rows[at].depth { end += 1 }
@@ -101,6 +148,7 @@ spec fn entries(rows: [Row]) -> [Entry] { rows.map(row => row.entry) }
 fn exchanged(rows: [Row], first: Size, middle: Size, end: Size) -> List<Row> {
   require first <= middle <= end <= rows.size
   claim is_permutation(entries(result), entries(rows))
+  claim result == rows[..first] + rows[middle..end] + rows[first..middle] + rows[end..]
 
   rows[..first] + rows[middle..end] + rows[first..middle] + rows[end..]
 }
@@ -116,7 +164,13 @@ fn with_indent(rows: [Row], first: Size, end: Size, change: Int) -> List<Row> {
 pub fn Outline.move_up(edit self, at: Size) -> Size? {
   claim is_permutation(entries(@rows), entries(old @rows))
 
+  claim match result {
+    some(above) => is_swap(old @rows, @rows, above, at, (old self).block_end(at))
+    none => self == old self and every above in 0..at { not are_neighbors(@rows, above, at) }
+  }
+
   above = try @previous_sibling(at)
+  proof swap_keeps_sections(@rows, above, at, @block_end(at))
   self = Outline.of_rows(exchanged(@rows, above, at, @block_end(at)))
   above
 }
@@ -124,9 +178,16 @@ pub fn Outline.move_up(edit self, at: Size) -> Size? {
 pub fn Outline.move_down(edit self, at: Size) -> Size? {
   claim is_permutation(entries(@rows), entries(old @rows))
 
+  spec next = (old self).block_end(at)
+  claim match result {
+    some(to) => is_swap(old @rows, @rows, at, next, next + to - at)
+    none => self == old self and not are_neighbors(@rows, at, next)
+  }
+
   below = @block_end(at)
   if @rows.get(below)?.depth != @rows[at].depth { return none }
   end = @block_end(below)
+  proof swap_keeps_sections(@rows, at, below, end)
   self = Outline.of_rows(exchanged(@rows, at, below, end))
   at + end - below
 }
