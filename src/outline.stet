@@ -16,7 +16,19 @@ pub type Outline { pub readonly rows: List<Row> = [] }
 
 pub Outline is Json
 
+// A row can be one deeper than a section's heading just above it, but no deeper than a piece.
+spec fn deepest_at(rows: [Row], at: Int) -> Int {
+  above = rows.get(at - 1) else return 0
+  if above.entry is :section(_) { above.depth + 1 } else { above.depth }
+}
+
+spec fn nests(rows: [Row]) -> Bool {
+  every at in 0..rows.size { rows[at].depth <= deepest_at(rows, at) }
+}
+
 fn is_well_nested(rows: [Row]) -> Bool {
+  claim result == nests(rows)
+
   var deepest = 0
   for row in rows {
     if row.depth > deepest { return false }
@@ -89,6 +101,43 @@ pub spec fn is_swap(before: [Row], after: [Row], first: Int, middle: Int, end: I
     }
 }
 
+// The block from `first` to `middle` has gone whole to `to`, just after the rest of its `section`.
+// It has left that one section, and no other row has joined or left any.
+pub spec fn is_move_out(
+  before: [Row],
+  after: [Row],
+  section: Int,
+  first: Int,
+  middle: Int,
+  to: Int,
+) -> Bool {
+  end = to + middle - first
+  section < first < middle <= end
+    and is_block(before, section, end)
+    and after.size == before.size
+    and every inner in 0..before.size {
+      after[moved(inner, first, middle, end)].entry == before[inner].entry
+        and every outer in 0..before.size {
+          is_inside(after, moved(inner, first, middle, end), moved(outer, first, middle, end))
+            == (is_inside(before, inner, outer)
+              and not (first <= inner < middle and outer == section))
+        }
+    }
+}
+
+// `with` is `without` and one more row, at `at`. Each other row is in the same sections in both.
+spec fn nest_alike(without: [Row], with_heading: [Row], at: Int) -> Bool {
+  every inner in 0..without.size {
+    every outer in 0..without.size {
+      is_inside(
+        with_heading,
+        if inner < at { inner } else { inner + 1 },
+        if outer < at { outer } else { outer + 1 },
+      ) == is_inside(without, inner, outer)
+    }
+  }
+}
+
 // Returns the position after the block that begins at `at`.
 pub fn Outline.block_end(self, at: Size) -> Size {
   require at < @rows.size
@@ -101,6 +150,14 @@ pub fn Outline.block_end(self, at: Size) -> Size {
 }
 
 pub fn Outline.parent(self, at: Size) -> Size? {
+  require at < @rows.size
+  claim match result {
+    some(outer) => is_inside(@rows, at, outer)
+      and @rows[outer].depth + 1 == @rows[at].depth
+      and every k in outer + 1..at { @rows[k].depth >= @rows[at].depth }
+    none => @rows[at].depth == 0
+  }
+
   @rows[..at].find_last_where(row => row.depth < @rows[at].depth)
 }
 
@@ -156,6 +213,9 @@ fn exchanged(rows: [Row], first: Size, middle: Size, end: Size) -> List<Row> {
 fn with_indent(rows: [Row], first: Size, end: Size, change: Int) -> List<Row> {
   require first <= end <= rows.size
   claim entries(result) == entries(rows)
+  claim result.size == rows.size and every k in 0..rows.size {
+    result[k].depth == rows[k].depth + if first <= k < end { change } else { 0 }
+  }
 
   rows[..first] + indented(rows[first..end], change) + rows[end..]
 }
@@ -195,6 +255,22 @@ pub fn Outline.move_down(edit self, at: Size) -> Size? {
 // Makes the block the last thing in the section above it.
 pub fn Outline.move_in(edit self, at: Size) -> Size? {
   claim entries(@rows) == entries(old @rows)
+  claim (result is not none) == any above in 0..at {
+    are_neighbors(old @rows, above, at) and (old @rows)[above].entry is :section(_)
+  }
+
+  // The block joins that one section, and no other row joins or leaves any.
+  spec end = (old self).block_end(at)
+  claim match result {
+    some(to) => to == at and every inner in 0..@rows.size {
+      every outer in 0..@rows.size {
+        is_inside(@rows, inner, outer)
+          == (is_inside(old @rows, inner, outer)
+            or (at <= inner < end and are_neighbors(old @rows, outer, at)))
+      }
+    }
+    none => self == old self
+  }
 
   if @rows[try @previous_sibling(at)].entry is not :section(_) { return none }
   self = Outline.of_rows(with_indent(@rows, at, @block_end(at), 1))
@@ -204,6 +280,13 @@ pub fn Outline.move_in(edit self, at: Size) -> Size? {
 // Takes the block out of its section, and puts it just after that.
 pub fn Outline.move_out(edit self, at: Size) -> Size? {
   claim is_permutation(entries(@rows), entries(old @rows))
+
+  claim (result is none) == ((old @rows)[at].depth == 0)
+  claim match result {
+    some(to) => (old self).parent(at) is some(section)
+      and is_move_out(old @rows, @rows, section, at, (old self).block_end(at), to)
+    none => self == old self
+  }
 
   section_end = @block_end(try @parent(at))
   end = @block_end(at)
@@ -215,6 +298,9 @@ pub fn Outline.move_out(edit self, at: Size) -> Size? {
 pub fn Outline.group(edit self, at: Size, name: Str) {
   claim entries(@rows)
     == entries(old @rows)[..at] + [:section(Section { name })] + entries(old @rows)[at..]
+  claim is_block(@rows, at, (old self).block_end(at) + 1)
+    and @rows[at].depth == (old @rows)[at].depth
+  claim nest_alike(old @rows, @rows, at)
 
   var rows = with_indent(@rows, at, @block_end(at), 1)
   rows.insert(at, Row { depth: @rows[at].depth, entry: :section(Section { name }) })
@@ -225,6 +311,7 @@ pub fn Outline.group(edit self, at: Size, name: Str) {
 pub fn Outline.ungroup(edit self, at: Size) {
   require @rows[at].entry is :section(_)
   claim entries(@rows) == entries(old @rows)[..at] + entries(old @rows)[at + 1..]
+  claim nest_alike(@rows, old @rows, at)
 
   var rows = with_indent(@rows, at + 1, @block_end(at), -1)
   rows.remove(at)
