@@ -1,6 +1,6 @@
 // A design while it's being edited, with its selection and its history. There are no ports here.
 import ./design { Design }
-import ./outline { Outline, Row, Section }
+import ./outline { Outline, Row, Section, is_mirroring }
 import ./speed { Car }
 import ./survey { Survey }
 
@@ -49,6 +49,10 @@ pub type Editor {
   // What's drawn is never out of date.
   claim @survey.pieces == @design.pieces() and @survey.car == @design.car
 
+// The designs that undo goes back through, and that redo goes on to. The nearest of each is last.
+spec fn Editor.earlier(self) -> [Design] { @past.map(version => version.design) }
+spec fn Editor.later(self) -> [Design] { @future.map(version => version.design) }
+
 pub fn Editor.new(take design: Design) -> Editor {
   survey = Survey.of(design.pieces(), design.car)
   Editor { design: Frozen.of(design), selected: 0, survey: Frozen.of(survey) }
@@ -58,6 +62,7 @@ pub fn Editor.selected_row(self) -> Row? { @design.outline.rows.get(@selected) }
 
 pub fn Editor.select(edit self, row: Size) {
   require row < @design.outline.rows.size
+  claim identical(self, Editor { ..old self, selected: row })
 
   @selected = row
 }
@@ -74,6 +79,17 @@ pub fn Editor.selected_pieces(self) -> (Size, Size) {
 }
 
 pub fn Editor.apply(edit self, change: Change) {
+  // An edit keeps the design that it replaces. One that's refused or does nothing leaves no trace.
+  claim if @design == old @design {
+    identical(self, old self)
+  } else {
+    succeeds and @earlier() == (old self).earlier() + [old @design.value] and @later().is_empty()
+  }
+
+  claim if succeeds and change is :mirror {
+    is_mirroring(old @design.outline.rows, @design.outline.rows, old @selected)
+  }
+
   var version = @version()
   version.apply(change)
   if version.design == @design.value { return }
@@ -84,6 +100,8 @@ pub fn Editor.apply(edit self, change: Change) {
 
 // Folding changes no piece, so it isn't a step in the history.
 pub fn Editor.toggle_fold(edit self) {
+  claim @earlier() == (old self).earlier() and @later() == (old self).later()
+
   :section(section) = @selected_row()?.entry else fail Refusal.needs_section
   var version = @version()
   version.design.outline.replace(@selected, :section(Section {
@@ -95,15 +113,43 @@ pub fn Editor.toggle_fold(edit self) {
 }
 
 pub fn Editor.undo(edit self) {
+  claim fails == (old self).earlier().is_empty()
+  claim if fails { identical(self, old self) }
+  claim if succeeds {
+    (old self).earlier() == @earlier() + [@design.value]
+      and @later() == (old self).later() + [old @design.value]
+  }
+
   earlier = @past.pop() else fail Refusal.nothing_to_undo
   @future.push(Frozen.of(@version()))
   @show(earlier.value)
 }
 
 pub fn Editor.redo(edit self) {
+  claim fails == (old self).later().is_empty()
+  claim if fails { identical(self, old self) }
+  claim if succeeds {
+    (old self).later() == @later() + [@design.value]
+      and @earlier() == (old self).earlier() + [old @design.value]
+  }
+
   later = @future.pop() else fail Refusal.nothing_to_redo
   @past.push(Frozen.of(@version()))
   @show(later.value)
+}
+
+// Whatever the edit, undo brings back the design from before it, and redo the one from after.
+pub fn can_be_undone(take editor: Editor, change: Change) -> Bool {
+  claim result
+
+  before = editor.design
+  editor.apply(change) catch _ { return editor.design == before }
+  after = editor.design
+  if after == before { return true }
+  editor.undo() catch _ { return false }
+  if editor.design != before { return false }
+  editor.redo() catch _ { return false }
+  editor.design == after
 }
 
 fn Editor.version(self) -> Version { Version { design: @design.value, selected: @selected } }

@@ -318,7 +318,20 @@ pub fn Outline.ungroup(edit self, at: Size) {
   self = Outline.of_rows(rows)
 }
 
+// Each piece in the block at `at` is mirrored, and all else is as it was.
+pub spec fn is_mirroring(before: [Row], after: [Row], at: Int) -> Bool {
+  after.size == before.size and every k, row in before {
+    if (k == at or is_inside(before, k, at)) and row.entry is :piece(piece) {
+      after[k] == Row { ..row, entry: :piece(piece.mirrored()) }
+    } else {
+      after[k] == row
+    }
+  }
+}
+
 pub fn Outline.mirror(edit self, at: Size) {
+  claim is_mirroring(old @rows, @rows, at)
+
   var rows = copy @rows
   for edit row in rows[at..@block_end(at)] {
     if row.entry is :piece(piece) { row.entry = :piece(piece.mirrored()) }

@@ -41,6 +41,12 @@ pub fn Piece.label(self) -> Text {
 }
 
 pub fn Piece.mirrored(self) -> Piece {
+  claim result == match self {
+    :bend(:left, curve) => Piece.bend(:right, curve)
+    :bend(:right, curve) => Piece.bend(:left, curve)
+    else => self
+  }
+
   if self is :bend(side, curve) { :bend(side.opposite, curve) } else { self }
 }
 

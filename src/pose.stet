@@ -117,6 +117,15 @@ pub spec fn road_end(pieces: [Piece]) -> Place {
   }
 }
 
+// Mirrored pieces end at the mirror image of where they did, and at the same height.
+pub proof fn mirroring_reflects(pieces: [Piece]) {
+  spec (end, image) = (road_end(pieces), road_end(pieces.map(piece => piece.mirrored())))
+  claim image.east == end.east and image.north == -end.north and image.up == end.up
+  claim image.heading.x == end.heading.x and image.heading.y == -end.heading.y
+
+  if pieces.size > 0 { mirroring_reflects(pieces[..pieces.size - 1]) }
+}
+
 // The start line is 20 m west of the first square's middle, and a joint is 20 m behind its own.
 pub spec fn Pose.place(self) -> Place {
   Place {
