@@ -1,6 +1,7 @@
 // A design while it's being edited, with its selection and its history. There are no ports here.
 import ./design { Design }
-import ./outline { Outline, Row, Section, is_mirroring }
+import ./outline { Outline, Row, Section, copies, is_mirroring, same_but_for_folds }
+import ./piece { Piece }
 import ./speed { Car }
 import ./survey { Survey }
 
@@ -48,6 +49,13 @@ pub type Editor {
 }
   // What's drawn is never out of date.
   claim @survey.pieces == @design.pieces() and @survey.car == @design.car
+  // Nothing but a fold changes the design without leaving the old one a single undo or redo away.
+  claim every method except [show] {
+    (same_but_for_folds(@design.outline.rows, old @design.outline.rows)
+        and @design.car == old @design.car)
+      or @earlier().last() == old @design.value
+      or @later().last() == old @design.value
+  }
 
 // The designs that undo goes back through, and that redo goes on to. The nearest of each is last.
 spec fn Editor.earlier(self) -> [Design] { @past.map(version => version.design) }
@@ -84,6 +92,13 @@ pub fn Editor.apply(edit self, change: Change) {
     identical(self, old self)
   } else {
     succeeds and @earlier() == (old self).earlier() + [old @design.value] and @later().is_empty()
+  }
+
+  // Reordering and nesting never lose, add or change a piece.
+  claim if change is :move_up | :move_down | :move_in | :move_out | :group(_) | :ungroup {
+    every piece: Piece {
+      copies(@design.outline.rows, piece) == copies(old @design.outline.rows, piece)
+    }
   }
 
   claim if succeeds and change is :mirror {

@@ -199,6 +199,11 @@ pub fn Outline.remove(edit self, at: Size) {
   self = Outline.of_rows(@rows[..at] + @rows[@block_end(at)..])
 }
 
+// How many times a piece is in the rows.
+pub spec fn copies(rows: [Row], piece: Piece) -> Int {
+  entries(rows).count(entry => entry == :piece(piece))
+}
+
 spec fn entries(rows: [Row]) -> [Entry] { rows.map(row => row.entry) }
 
 // Exchanges the rows from `first` to `middle` with those from there to `end`.
@@ -361,8 +366,21 @@ pub fn Outline.visible_rows(self) -> List<Size> {
   visible
 }
 
+// The rows differ in nothing but which sections are folded.
+pub spec fn same_but_for_folds(a: [Row], b: [Row]) -> Bool {
+  a.size == b.size and every k in 0..a.size { unfolded(a[k]) == unfolded(b[k]) }
+}
+
+spec fn unfolded(row: Row) -> Row {
+  :section(section) = row.entry else return row
+  Row { ..row, entry: :section(Section { ..section, is_folded: false }) }
+}
+
 // Unfolds each section that this row is in.
 pub fn Outline.unfold_around(edit self, at: Size) {
+  claim same_but_for_folds(@rows, old @rows)
+  claim every piece: Piece { copies(@rows, piece) == copies(old @rows, piece) }
+
   var inner = at
   while @parent(inner) is some(outer) {
     if @rows[outer].entry is :section(section) and section.is_folded {
