@@ -22,6 +22,7 @@ None.
 - A straight or a ramp is 1 to 50 squares long. Bends have a radius of 20 m (tight), 60 m (medium), 100 m (fast) or 140 m (sweeping).
 - A new piece goes below the selection: first inside an unfolded section, or after a folded one. Hairpins, chicanes and closing runs arrive folded.
 - Moving up or down stays inside a section. Moving out puts the row just after its section, which changes the road unless it was the last.
+- The selection follows a row that's moved, even past an identical one. An edit that leaves the design as it was isn't a step to undo.
 - Mirroring swaps left and right, and leaves ramps alone.
 - Folding is saved, but isn't a step to undo. The undo history lasts until the program ends.
 - A closing run has at most 4 bends and 12 pieces, and is added at the end as a section. Up to 5 are offered, each with different bends: the fewest pieces first, and then the shortest. Runs that add a clash are offered, with a warning, only if the search finds no others.

@@ -87,9 +87,10 @@ pub fn Editor.selected_pieces(self) -> (Size, Size) {
 }
 
 pub fn Editor.apply(edit self, change: Change) {
-  // An edit keeps the design that it replaces. One that's refused or does nothing leaves no trace.
+  // An edit keeps the design that it replaces. One that's refused or changes nothing isn't a step.
+  claim if fails { identical(self, old self) }
   claim if @design == old @design {
-    identical(self, old self)
+    identical(self, Editor { ..old self, selected: @selected })
   } else {
     succeeds and @earlier() == (old self).earlier() + [old @design.value] and @later().is_empty()
   }
@@ -107,7 +108,13 @@ pub fn Editor.apply(edit self, change: Change) {
 
   var version = @version()
   version.apply(change)
-  if version.design == @design.value { return }
+
+  // A row can pass one that's just like it, and then only the selection moves.
+  if version.design == @design.value {
+    @selected = version.selected
+    return
+  }
+
   @past.push(Frozen.of(@version()))
   @future.clear()
   @show(version)

@@ -1,5 +1,6 @@
 import ./piece { Piece }
 import ./samples { ShortPiece, built, left, right }
+import ./tree
 
 fn editing(pieces: [Piece]) -> Editor { Editor.new(Design { outline: Outline.of(pieces) }) }
 
@@ -37,6 +38,14 @@ test "mirroring a straight isn't a step to undo" {
   var editor = editing([:straight(1)])
   editor.apply(:mirror)
   expect editor.undo() fails Refusal.nothing_to_undo
+}
+
+test "a piece can be moved on past one that's just like it" {
+  var editor = editing([left, left, :straight(1)])
+  editor.apply(:move_down)
+  expect editor.selected == 1 and editor.past.is_empty()
+  editor.apply(:move_down)
+  expect editor.survey.pieces == [left, :straight(1), left] and editor.selected == 2
 }
 
 type Action =
@@ -105,4 +114,62 @@ test "every edit can be undone and redone" (actions: Actions) {
 
   for _ in 0..editor.past.size { editor.undo() }
   expect editor.design.value == Design {}
+}
+
+// Adds a piece, begins a section that may be folded, or ends the latest section.
+type Line = piece(ShortPiece) | begin(Bool) | end
+type Lines = List<Line> where it.size <= 20
+
+fn nested(lines: [Line]) -> Design {
+  var outline = Outline.of([]), depth = 0
+  for number, line in lines {
+    if line is :end {
+      depth = max(depth - 1, 0)
+      continue
+    }
+
+    at = outline.append(
+      if line is :piece(short) { Outline.of(built([short])) } else { Outline.section("", []) }
+    )
+    for _ in 0..depth { _ = outline.move_in(at) }
+    if line is :begin(is_folded) {
+      outline.replace(at, :section(Section { name: "{number}", is_folded }))
+      depth += 1
+    }
+  }
+
+  Design { outline }
+}
+
+fn expect_as_in_tree(edit editor: Editor, change: Change) {
+  var model = tree.from_rows(editor.design.outline.rows, editor.selected)
+  var is_accepted = true
+  editor.apply(change) catch _ { is_accepted = false }
+  expect is_accepted == tree.apply(edit model, change)
+
+  expected = tree.to_rows(model)
+  expect editor.design.outline.rows == expected.map(pair => pair.0)
+  if expected.find_where(pair => pair.1) is some(selected) { expect editor.selected == selected }
+}
+
+test "each change at each row does what it does to a tree" (lines: Lines) {
+  design = nested(lines)
+  for change in changes + [:add(Outline.section("S", [left, right]))] {
+    for row in design.outline.visible_rows() {
+      var editor = Editor.new(design)
+      editor.select(row)
+      expect_as_in_tree(edit editor, change)
+    }
+  }
+}
+
+test "so does each change in a session" (lines: Lines, actions: Actions) {
+  var editor = Editor.new(nested(lines))
+  for action in actions {
+    if action is :change(choice) {
+      expect_as_in_tree(edit editor, changes[choice % changes.size])
+    } else {
+      act(edit editor, action) catch _ {}
+    }
+  }
 }
