@@ -20,23 +20,104 @@ pub data Offer { pieces: List<Piece>, meters: Int, has_clash: Bool }
 
 pub fn closes(track: [Piece], run: [Piece]) -> Bool { pose.is_closed(track + run) }
 
+spec fn bends_of(run: [Piece]) -> [Piece] { run.filter(piece => piece is :bend(_, _)) }
+
+spec fn is_short(run: [Piece]) -> Bool { 1 <= run.size <= 12 and bends_of(run).size <= 4 }
+
+spec fn centimeters(run: [Piece]) -> Int {
+  run.sum(piece => speed.step_count(piece) * speed.step_length(piece))
+}
+
+// Run `a` has fewer pieces than `b`, or has as many and is no longer.
+spec fn is_as_good(a: [Piece], b: [Piece]) -> Bool {
+  a.size < b.size or (a.size == b.size and centimeters(a) <= centimeters(b))
+}
+
+spec fn are_best_first(runs: [List<Piece>]) -> Bool {
+  every j in 0..runs.size {
+    every i in 0..j { is_as_good(runs[i], runs[j]) }
+  }
+}
+
+// There are at most 5, each with different bends, and the best comes first.
+spec fn is_shortlist(found: [Offer]) -> Bool {
+  found.size <= 5 and every j in 0..found.size {
+    every i in 0..j {
+      is_as_good(found[i].pieces, found[j].pieces)
+        and bends_of(found[i].pieces) != bends_of(found[j].pieces)
+    }
+  }
+}
+
+// A run is only passed over for one with the same bends that's as good, or for 5 that all are.
+spec fn is_matched(run: [Piece], found: [Offer]) -> Bool {
+  (any offer in found {
+    bends_of(offer.pieces) == bends_of(run) and is_as_good(offer.pieces, run)
+  }) or (found.size == 5 and every offer in found { is_as_good(offer.pieces, run) })
+}
+
 // Returns the runs with the fewest pieces, and then the shortest. Runs with a clash are only
 // offered if no other was found. No two offers have the same bends.
 pub fn offers(track: [Piece]) -> List<Offer> {
   claim every offer in result { closes(track, offer.pieces) }
+  claim every offer in result {
+    is_short(offer.pieces) and offer.meters == centimeters(offer.pieces) / 100
+  }
+
+  claim is_shortlist(result)
 
   end = pose.start.after_all(track)
-  runs = candidates(end)
   occupied = crossing.tiles(pose.start, track).group_by(tile => tile.square)
-  var found = best(runs, false, run => is_clear(end, run, occupied))
-  if found.is_empty() { found = best(runs, true, _ => true) }
+  found = choose(candidates(end), run => is_clear(end, run, occupied))
   if not found.all(offer => closes(track, offer.pieces)) { panic("a run misses the start") }
   found
 }
 
+fn choose(runs: [List<Piece>], has_room: fn([Piece]) -> Bool) -> List<Offer> {
+  proved require are_best_first(runs)
+  claim result.is_empty() == runs.is_empty()
+  claim every offer in result {
+    runs.has(offer.pieces) and offer.has_clash == not has_room(offer.pieces)
+  }
+
+  // A run with a clash is a last resort, and no run is passed over for a worse one.
+  claim if any run in runs { has_room(run) } {
+    (every offer in result { not offer.has_clash }) and every run in runs {
+      if has_room(run) { is_matched(run, result) }
+    }
+  } else {
+    every run in runs { is_matched(run, result) }
+  }
+
+  found = best(runs, false, has_room)
+  if found.is_empty() { best(runs, true, _ => true) } else { found }
+}
+
 fn best(runs: [List<Piece>], has_clash: Bool, is_wanted: fn([Piece]) -> Bool) -> List<Offer> {
+  proved require are_best_first(runs)
+  claim is_shortlist(result)
+  claim every offer in result {
+    runs.has(offer.pieces)
+      and is_wanted(offer.pieces)
+      and offer.has_clash == has_clash
+      and offer.meters == centimeters(offer.pieces) / 100
+  }
+
+  claim every run in runs {
+    if is_wanted(run) { is_matched(run, result) }
+  }
+
   var found = List<Offer>()
-  for run in runs {
+  for at, run in runs {
+    invariant is_shortlist(found)
+    invariant every offer in found {
+      every k in at..runs.size { is_as_good(offer.pieces, runs[k]) }
+    }
+
+    invariant every k in 0..at {
+      if is_wanted(runs[k]) { is_matched(runs[k], found) }
+    }
+
     if found.size == max_offers { break }
     if found.any(offer => bends_in(offer.pieces) == bends_in(run)) or not is_wanted(run) {
       continue
@@ -51,6 +132,11 @@ fn best(runs: [List<Piece>], has_clash: Bool, is_wanted: fn([Piece]) -> Bool) ->
 fn bends_in(run: [Piece]) -> List<Piece> { run.filter(piece => piece is :bend(_, _)) }
 
 fn length_of(run: [Piece]) -> Int {
+  require run.size <= max_pieces
+  claim never panics
+  claim terminates
+  claim result == centimeters(run)
+
   run.sum(piece => speed.step_count(piece) * speed.step_length(piece))
 }
 
@@ -66,6 +152,9 @@ fn is_clear(from: Pose, run: [Piece], occupied: Map<Square, List<Tile>>) -> Bool
 
 // Returns every run that the search finds, the best first.
 fn candidates(from: Pose) -> List<List<Piece>> {
+  claim every run in result { is_short(run) }
+  claim are_best_first(result)
+
   var runs = Set<List<Piece>>()
   for bends in bend_choices() {
     landing = from.after_all(bends)
@@ -79,16 +168,31 @@ fn candidates(from: Pose) -> List<List<Piece>> {
     }
   }
 
-  var sorted = runs.keys()
-  sorted.sort_by_int(run => length_of(run))
-  sorted.sort_by_int(run => run.size)
-  sorted
+  best_first(runs.keys())
+}
+
+fn best_first(take runs: List<List<Piece>>) -> List<List<Piece>> {
+  proved require every run in runs { run.size <= 12 }
+  claim is_permutation(result, old runs) and are_best_first(result)
+
+  prove every run in runs { length_of(run) returns _ }
+  runs.sort_by_int(run => length_of(run))
+  prove every j in 0..runs.size {
+    every i in 0..j { centimeters(runs[i]) <= centimeters(runs[j]) }
+  }
+
+  runs.sort_by_int(run => run.size)
+  runs
 }
 
 fn bend_choices() -> List<List<Piece>> {
+  claim every choice in result { choice.size <= 4 }
+
   bends = Side.all.flat_map(side => Curve.all.map(curve => Piece.bend(side, curve)))
   var longest: List<List<Piece>> = [[]], all: List<List<Piece>> = [[]]
-  for _ in 0..max_bends {
+  for count in 0..max_bends {
+    invariant every choice in longest { choice.size == count }
+
     longest = longest.flat_map(run => bends.map(bend => run + [bend]))
     all.extend(longest)
   }
@@ -152,11 +256,15 @@ fn on_one_leg(signs: [Int], sign: Int, length: Int) -> List<List<Int>> {
 // The legs' first squares rise by `first_rise` levels, and their last by `last_rise`. Returns none
 // if that doesn't make a short run.
 fn assemble(bends: [Piece], legs: [Int], first_rise: Int, last_rise: Int) -> List<Piece>? {
+  claim if result is some(run) { 1 <= run.size <= 12 and bends_of(run).size <= bends.size }
+
   total = legs.sum()
   if total > max_pieces * max_length { return none }
 
   var run = List<Piece>(), done = 0
   for at, length in legs {
+    invariant bends_of(run).size <= min(at, bends.size)
+
     first = (first_rise.abs() - done).clamp(0, length)
     last = (done + length - (total - last_rise.abs())).clamp(0, length)
     add_stretch(edit run, first, first_rise.sign())
@@ -170,6 +278,8 @@ fn assemble(bends: [Piece], legs: [Int], first_rise: Int, last_rise: Int) -> Lis
 }
 
 fn add_stretch(edit run: List<Piece>, squares: Int, rise: Int) {
+  claim bends_of(run) == bends_of(old run)
+
   for done in 0..squares by max_length {
     length = min(squares - done, max_length)
     run.push(
