@@ -8,6 +8,8 @@ import ./piece { Curve, Piece, Side, level_meters, max_length }
 import ./pose { Heading, Pose }
 import ./speed
 
+part proofs/closer
+
 const max_bends = 4
 const max_pieces = 12
 const max_offers = 5
@@ -65,6 +67,12 @@ pub fn offers(track: [Piece]) -> List<Offer> {
   }
 
   claim is_shortlist(result)
+
+  // There's always a run if the road ends within 1 km of the start each way, and 100 m in height.
+  spec place = pose.road_end(track)
+  claim if place.east.abs() <= 1000 and place.north.abs() <= 1000 and place.up.abs() <= 100 {
+    result.size > 0
+  }
 
   end = pose.start.after_all(track)
   occupied = crossing.tiles(pose.start, track).group_by(tile => tile.square)
@@ -154,21 +162,55 @@ fn is_clear(from: Pose, run: [Piece], occupied: Map<Square, List<Tile>>) -> Bool
 fn candidates(from: Pose) -> List<List<Piece>> {
   claim every run in result { is_short(run) }
   claim are_best_first(result)
+  claim if is_near(from) { result.size > 0 }
 
   var runs = Set<List<Piece>>()
-  for bends in bend_choices() {
-    landing = from.after_all(bends)
-    if landing.heading != pose.start.heading { continue }
-    headings = List.filled_by(bends.size + 1, at => from.after_all(bends[..at]).heading)
-    for cruise in cruise_levels(from.level) {
-      ramp_squares = (cruise - from.level).abs() + cruise.abs()
-      for legs in leg_choices(headings, -landing.x, -landing.y, ramp_squares) {
-        if assemble(bends, legs, cruise - from.level, -cruise) is some(run) { runs.add(run) }
-      }
-    }
+  choices = bend_choices()
+  for done, bends in choices {
+    invariant every run in runs { is_short(run) }
+    invariant if is_near(from) and choices[..done].has(all_round(from.heading)) { runs.size > 0 }
+
+    add_runs(edit runs, from, bends)
   }
 
   best_first(runs.keys())
+}
+
+// Adds the runs that have these bends.
+fn add_runs(edit runs: Set<List<Piece>>, from: Pose, bends: [Piece]) {
+  proved require bends.size <= 4
+  claim every run in runs { (old runs).has(run) or is_short(run) }
+  claim runs.size >= old runs.size
+  claim if is_near(from) and bends == all_round(from.heading) { runs.size > 0 }
+
+  spec is_sure = is_near(from) and bends == all_round(from.heading)
+  landing = from.after_all(bends)
+  prove if is_sure {
+    landing.heading == :east and landing.x.abs() <= 30 and landing.y.abs() <= 30
+  }
+
+  if landing.heading != pose.start.heading { return }
+  headings = List.filled_by(bends.size + 1, at => from.after_all(bends[..at]).heading)
+  prove if is_sure { faces_every_way(headings) }
+  levels = cruise_levels(from.level)
+  for cruise in levels {
+    invariant runs.size >= old runs.size
+    invariant if is_sure and not _rest.has(from.level) { runs.size > 0 }
+
+    ramp_squares = (cruise - from.level).abs() + cruise.abs()
+    choices = leg_choices(headings, -landing.x, -landing.y, ramp_squares)
+    spec before = runs.size
+    for done, legs in choices {
+      invariant runs.size >= before
+      invariant if is_sure
+          and cruise == from.level
+          and any k in 0..done { are_single(choices[k], headings.size) } {
+        runs.size > 0
+      }
+
+      if assemble(bends, legs, cruise - from.level, -cruise) is some(run) { runs.add(run) }
+    }
+  }
 }
 
 fn best_first(take runs: List<List<Piece>>) -> List<List<Piece>> {
@@ -187,13 +229,31 @@ fn best_first(take runs: List<List<Piece>>) -> List<List<Piece>> {
 
 fn bend_choices() -> List<List<Piece>> {
   claim every choice in result { choice.size <= 4 }
+  claim every choice: List<Piece> {
+    if choice.size <= 4 and are_bends(choice) { result.has(choice) }
+  }
 
   bends = Side.all.flat_map(side => Curve.all.map(curve => Piece.bend(side, curve)))
   var longest: List<List<Piece>> = [[]], all: List<List<Piece>> = [[]]
   for count in 0..max_bends {
     invariant every choice in longest { choice.size == count }
+    invariant every choice: List<Piece> {
+      if choice.size == count and are_bends(choice) { longest.has(choice) }
+    }
 
+    invariant every choice: List<Piece> {
+      if choice.size <= count and are_bends(choice) { all.has(choice) }
+    }
+
+    spec shorter = longest
     longest = longest.flat_map(run => bends.map(bend => run + [bend]))
+    prove every choice: List<Piece> {
+      if choice.size == count + 1 and are_bends(choice) { longest.has(choice) }
+    } by {
+      prove are_bends(choice[..count]) and shorter.has(choice[..count]) and bends.has(choice[count])
+      prove choice == choice[..count] + [choice[count]]
+    }
+
     all.extend(longest)
   }
 
@@ -210,15 +270,54 @@ fn cruise_levels(level: Int) -> Set<Int> {
 // Returns ways to give each leg a length, so that together they go `east` and `north` squares, and
 // are at least `min_total` long.
 fn leg_choices(headings: [Heading], east: Int, north: Int, min_total: Int) -> List<List<Int>> {
+  claim if faces_every_way(headings)
+      and east.abs() <= 30
+      and north.abs() <= 30
+      and min_total <= 40 {
+    any legs in result { are_single(legs, headings.size) }
+  }
+
   var extras: List<Int> = [0] + detours
   shortfall = min_total - east.abs() - north.abs()
   if shortfall > 0 { extras.push_unique(shortfall.ceil_div(2)) }
 
   var choices = List<List<Int>>()
-  north_south = axis_choices(headings.map(heading => heading.y), north, extras)
-  for across in axis_choices(headings.map(heading => heading.x), east, extras) {
-    for along in north_south {
+  (xs, ys) = (headings.map(heading => heading.x), headings.map(heading => heading.y))
+  (east_west, north_south) = (axis_choices(xs, east, extras), axis_choices(ys, north, extras))
+  spec extra = if shortfall > 0 { (shortfall + 1) / 2 } else { 0 }
+  spec is_sure =
+    faces_every_way(headings) and east.abs() <= 30 and north.abs() <= 30 and min_total <= 40
+  prove extras.has(extra) and extras.has(0)
+  prove if is_sure { xs.has(1) and xs.has(-1) and ys.has(1) and ys.has(-1) }
+  prove if is_sure {
+    any across in east_west { spans(across, xs, east, extra) }
+  }
+
+  prove if is_sure {
+    any along in north_south { spans(along, ys, north, 0) }
+  }
+
+  for i, across in east_west {
+    invariant if is_sure and any k in 0..i { spans(east_west[k], xs, east, extra) } {
+      any legs in choices { are_single(legs, headings.size) }
+    }
+
+    spec before = choices
+    for j, along in north_south {
+      invariant before.is_prefix_of(choices)
+      invariant if is_sure
+          and spans(across, xs, east, extra)
+          and any k in 0..j { spans(north_south[k], ys, north, 0) } {
+        any legs in choices { are_single(legs, headings.size) }
+      }
+
       legs = List.filled_by(headings.size, at => across[at] + along[at])
+      prove if is_sure and spans(across, xs, east, extra) and spans(along, ys, north, 0) {
+        legs.sum() >= min_total and are_single(legs, headings.size)
+      } by {
+        sums_add(legs, across, along)
+      }
+
       if legs.sum() >= min_total { choices.push(legs) }
     }
   }
@@ -228,11 +327,35 @@ fn leg_choices(headings: [Heading], east: Int, north: Int, min_total: Int) -> Li
 
 // The same for one axis, along which each leg points forward (1), back (-1) or not at all (0).
 fn axis_choices(signs: [Int], distance: Int, extras: [Int]) -> List<List<Int>> {
+  claim every extra in extras {
+    if extra >= 0 and signs.has(1) and signs.has(-1) {
+      any legs in result { spans(legs, signs, distance, extra) }
+    }
+  }
+
   var choices = List<List<Int>>()
   for extra in extras {
-    for forward in on_one_leg(signs, 1, max(distance, 0) + extra) {
-      for back in on_one_leg(signs, -1, max(-distance, 0) + extra) {
-        choices.push(List.filled_by(signs.size, at => forward[at] + back[at]))
+    spec before = choices
+    spec is_sure = extra >= 0 and signs.has(1) and signs.has(-1)
+    for i, forward in on_one_leg(signs, 1, max(distance, 0) + extra) {
+      invariant before.is_prefix_of(choices)
+      invariant if is_sure and i > 0 {
+        choices.size > before.size and spans(choices[before.size], signs, distance, extra)
+      }
+
+      for j, back in on_one_leg(signs, -1, max(-distance, 0) + extra) {
+        invariant before.is_prefix_of(choices)
+        invariant if is_sure and (i > 0 or j > 0) { choices.size > before.size }
+        invariant if is_sure and choices.size > before.size {
+          spans(choices[before.size], signs, distance, extra)
+        }
+
+        legs = List.filled_by(signs.size, at => forward[at] + back[at])
+        prove if is_sure { spans(legs, signs, distance, extra) } by {
+          sums_add(legs, forward, back)
+        }
+
+        choices.push(legs)
       }
     }
   }
@@ -242,6 +365,13 @@ fn axis_choices(signs: [Int], distance: Int, extras: [Int]) -> List<List<Int>> {
 
 // Returns each way to give the whole length to one leg that has this sign.
 fn on_one_leg(signs: [Int], sign: Int, length: Int) -> List<List<Int>> {
+  claim if signs.has(sign) { result.size > 0 }
+  claim every legs in result {
+    legs.size == signs.size
+      and legs.sum() == length
+      and every at in 0..signs.size { legs[at] == 0 or (legs[at] == length and signs[at] == sign) }
+  }
+
   if length == 0 { return [List.filled(signs.size, 0)] }
   var choices = List<List<Int>>()
   for leg, own in signs {
@@ -257,6 +387,9 @@ fn on_one_leg(signs: [Int], sign: Int, length: Int) -> List<List<Int>> {
 // if that doesn't make a short run.
 fn assemble(bends: [Piece], legs: [Int], first_rise: Int, last_rise: Int) -> List<Piece>? {
   claim if result is some(run) { 1 <= run.size <= 12 and bends_of(run).size <= bends.size }
+  claim if 1 <= bends.size <= 4 and are_single(legs, bends.size + 1) and first_rise == 0 {
+    result is not none
+  }
 
   total = legs.sum()
   if total > max_pieces * max_length { return none }
@@ -264,6 +397,12 @@ fn assemble(bends: [Piece], legs: [Int], first_rise: Int, last_rise: Int) -> Lis
   var run = List<Piece>(), done = 0
   for at, length in legs {
     invariant bends_of(run).size <= min(at, bends.size)
+    invariant run.size >= min(at, bends.size)
+    invariant if are_single(legs, bends.size + 1) and first_rise == 0 {
+      0 <= done
+        and run.size
+          <= min(at, bends.size) + at + if done > total - last_rise.abs() { 1 } else { 0 }
+    }
 
     first = (first_rise.abs() - done).clamp(0, length)
     last = (done + length - (total - last_rise.abs())).clamp(0, length)
@@ -279,6 +418,10 @@ fn assemble(bends: [Piece], legs: [Int], first_rise: Int, last_rise: Int) -> Lis
 
 fn add_stretch(edit run: List<Piece>, squares: Int, rise: Int) {
   claim bends_of(run) == bends_of(old run)
+  claim run.size >= old run.size
+  claim if squares <= 50 {
+    run.size == old run.size + if squares > 0 { 1 } else { 0 }
+  }
 
   for done in 0..squares by max_length {
     length = min(squares - done, max_length)
