@@ -26,6 +26,7 @@ None.
 - Mirroring swaps left and right, and leaves ramps alone.
 - Folding is saved, but isn't a step to undo. The undo history lasts until the program ends.
 - A closing run has at most 4 bends and 12 pieces, and is added at the end as a section. Up to 5 are offered, each with different bends: the fewest pieces first, and then the shortest. Runs that add a clash are offered, with a warning, only if the search finds no others.
+- A run is always offered if the road ends within 1 km of the start line each way, and within 100 m of its height. The search doesn't try every run: it puts ramps first or last, and makes only small detours, so a run that's built by hand may have fewer pieces, or avoid a clash.
 - The cars' figures are made up, and are in src/speed.stet. Slopes change braking and acceleration, and cornering doesn't reduce either.
 - A likely passing place is a braking zone that follows at least 200 m at full throttle and sheds at least 30% of the speed, going by the km/h that are shown. The stop at the end of an open track isn't one.
 - A bend only interrupts full throttle where the tires' limit holds the car's speed steady. The kart takes fast and sweeping bends flat out, so they count toward its run, and are green.

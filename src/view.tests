@@ -169,3 +169,14 @@ test "it says why there's nothing to offer" {
   expect screen_after("llllc").contains("already closed")
   expect screen_after("s{"+".repeat(48)}{"y".repeat(9)}c").contains("too far away")
 }
+
+test "a run that would add a clash is shown with a warning" {
+  expect screen_after("s+l-l-s-l-c").count("X too low") > screen_after("sllc").count("X too low")
+  expect screen_after("s+l-l-s-l-c").contains("X no headroom")
+}
+
+test "Z redoes, G dissolves, and Shift with ↓ moves on past a like piece" {
+  expect rows_after("slzZ") == ["straight 80 m", "medium left"]
+  expect rows_after("hG") == ["tight left", "tight left"]
+  expect rows_after("llskk\x1b[1;2B\x1b[1;2B") == ["medium left", "straight 80 m", "medium left"]
+}
