@@ -90,3 +90,11 @@ test "the picture's caption gives the gap" {
   expect main() == 0
   expect Fs.files["track.svg"].contains(">Open: the start is 320 m west, 40 m south, 180° round<")
 }
+
+test "a picture never takes the place of a design that isn't saved yet" {
+  run_as_written()
+  Env.arguments = ["track.svg"]
+  Stdin.after(1s, "se")
+  Stdin.after(2s, "q")
+  expect main() == 0 and DesignFile.open("track.svg").design.pieces() == [:straight(2)]
+}

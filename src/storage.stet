@@ -59,7 +59,12 @@ pub fn DesignFile.export(self, design: Design) -> Text {
   whole = @path.display()
   (stem, _) = (whole.split('/').last() else panic("a split has a part")).cut_last('.')
   picture = "{stem}.svg"
-  if io.is_same_file("./{picture}", @path) { fail Problem.would_replace_design }
+
+  // The design's file may not exist yet, and then only `is_within` can tell.
+  if io.is_same_file("./{picture}", @path) or io.is_within(@path, "./{picture}") {
+    fail Problem.would_replace_design
+  }
+
   io.save("./{picture}", export.svg(design))
   picture
 }

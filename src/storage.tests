@@ -70,3 +70,14 @@ test "the sample is a closed circuit with a bridge" {
   track = Survey.of(design.pieces(), design.car)
   expect track.is_closed and track.clash_text() is none and track.squares_with(:bridge).size == 1
 }
+
+test "a file that something else has changed or created is kept, however often a save is tried" {
+  run_as_written()
+  var file = DesignFile.open("track.json")
+  if each(true, false) { file.save(straight(1)) }
+  io.save("track.json", "someone else's")
+  for length in [2, 2, 1] {
+    expect file.save(straight(length)) fails Problem.changed_by_other
+    expect file.needs_saving(straight(length)) and Fs.files["track.json"] == "someone else's"
+  }
+}
