@@ -185,16 +185,12 @@ fn add_runs(edit runs: Set<List<Piece>>, from: Pose, bends: [Piece]) {
 
   spec is_sure = is_near(from) and bends == all_round(from.heading)
   landing = from.after_all(bends)
-  prove if is_sure {
-    landing.heading == :east and landing.x.abs() <= 30 and landing.y.abs() <= 30
-  }
 
   if landing.heading != pose.start.heading { return }
   headings = List.filled_by(bends.size + 1, at => from.after_all(bends[..at]).heading)
   prove if is_sure { faces_every_way(headings) }
   levels = cruise_levels(from.level)
   for cruise in levels {
-    invariant runs.size >= old runs.size
     invariant if is_sure and not _rest.has(from.level) { runs.size > 0 }
 
     ramp_squares = (cruise - from.level).abs() + cruise.abs()
@@ -251,7 +247,6 @@ fn bend_choices() -> List<List<Piece>> {
       if choice.size == count + 1 and are_bends(choice) { longest.has(choice) }
     } by {
       prove are_bends(choice[..count]) and shorter.has(choice[..count]) and bends.has(choice[count])
-      prove choice == choice[..count] + [choice[count]]
     }
 
     all.extend(longest)
@@ -287,11 +282,6 @@ fn leg_choices(headings: [Heading], east: Int, north: Int, min_total: Int) -> Li
   spec extra = if shortfall > 0 { (shortfall + 1) / 2 } else { 0 }
   spec is_sure =
     faces_every_way(headings) and east.abs() <= 30 and north.abs() <= 30 and min_total <= 40
-  prove extras.has(extra) and extras.has(0)
-  prove if is_sure { xs.has(1) and xs.has(-1) and ys.has(1) and ys.has(-1) }
-  prove if is_sure {
-    any across in east_west { spans(across, xs, east, extra) }
-  }
 
   prove if is_sure {
     any along in north_south { spans(along, ys, north, 0) }
@@ -302,9 +292,7 @@ fn leg_choices(headings: [Heading], east: Int, north: Int, min_total: Int) -> Li
       any legs in choices { are_single(legs, headings.size) }
     }
 
-    spec before = choices
     for j, along in north_south {
-      invariant before.is_prefix_of(choices)
       invariant if is_sure
           and spans(across, xs, east, extra)
           and any k in 0..j { spans(north_south[k], ys, north, 0) } {
@@ -343,17 +331,12 @@ fn axis_choices(signs: [Int], distance: Int, extras: [Int]) -> List<List<Int>> {
         choices.size > before.size and spans(choices[before.size], signs, distance, extra)
       }
 
-      for j, back in on_one_leg(signs, -1, max(-distance, 0) + extra) {
-        invariant before.is_prefix_of(choices)
-        invariant if is_sure and (i > 0 or j > 0) { choices.size > before.size }
+      for back in on_one_leg(signs, -1, max(-distance, 0) + extra) {
         invariant if is_sure and choices.size > before.size {
           spans(choices[before.size], signs, distance, extra)
         }
 
         legs = List.filled_by(signs.size, at => forward[at] + back[at])
-        prove if is_sure { spans(legs, signs, distance, extra) } by {
-          sums_add(legs, forward, back)
-        }
 
         choices.push(legs)
       }

@@ -64,14 +64,6 @@ pub fn tiles(from: Pose, pieces: [Piece]) -> List<Tile> {
     invariant if from == pose.start { are_in_order(laid) }
 
     for nth in 0..square_count(piece) {
-      invariant every own in laid { own.piece <= index }
-      invariant if from == pose.start { are_on_road(laid, pieces) }
-      invariant if from == pose.start { cover_road(laid, pieces, index) }
-      invariant if from == pose.start { are_in_order(laid) }
-      invariant every own in laid {
-        if own.piece == index { squares_between(joint, own.square) < nth }
-      }
-
       invariant if from == pose.start {
         every square: Square {
           if heights_in(pieces, index, square) is not none

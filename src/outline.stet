@@ -5,8 +5,6 @@
 import json { Json }
 import ./piece { Piece }
 
-part proofs/outline
-
 pub data Section { name: Text, is_folded: Bool = false }
 pub type Entry = piece(Piece) | section(Section)
 pub data Row { depth: Size, entry: Entry }
@@ -235,7 +233,6 @@ pub fn Outline.move_up(edit self, at: Size) -> Size? {
   }
 
   above = try @previous_sibling(at)
-  proof swap_keeps_sections(@rows, above, at, @block_end(at))
   self = Outline.of_rows(exchanged(@rows, above, at, @block_end(at)))
   above
 }
@@ -252,7 +249,6 @@ pub fn Outline.move_down(edit self, at: Size) -> Size? {
   below = @block_end(at)
   if @rows.get(below)?.depth != @rows[at].depth { return none }
   end = @block_end(below)
-  proof swap_keeps_sections(@rows, at, below, end)
   self = Outline.of_rows(exchanged(@rows, at, below, end))
   at + end - below
 }

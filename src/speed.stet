@@ -43,14 +43,9 @@ pub fn steps(pieces: [Piece]) -> List<Step> {
 
   var all = List<Step>()
   for position, piece in pieces {
-    invariant cover(all, pieces[..position])
-
     spec before = all
     for part in 0..step_count(piece) {
       invariant all.size == before.size + part and before.is_prefix_of(all)
-      invariant every done in 0..part {
-        all[before.size + done] == Step { piece, position, part: done }
-      }
 
       all.push(Step { piece, position, part })
     }
@@ -111,9 +106,6 @@ fn Car.accelerated(self, step: Step, squared: Int) -> Int {
   claim squared <= result <= @top_speed * @top_speed
   claim every exit: Int {
     can_accelerate(self, step, squared, exit) == (exit <= result)
-  } by {
-    cases self
-    cases step.piece
   }
 
   top = @top_speed * @top_speed
@@ -225,15 +217,7 @@ pub fn estimate(car: Car, steps: [Step], is_closed: Bool) -> List<Int> {
 }
 
 fn joint_limits(car: Car, steps: [Step]) -> List<Int> {
-  claim every is_closed: Bool { is_unbeaten(car, steps, is_closed, result) } by {
-    prove every rival: List<Int> {
-      every i in 0..steps.size {
-        if is_possible(car, steps, is_closed, rival) {
-          holds_the_road(car, steps[previous(i, steps.size)], rival[i])
-        }
-      }
-    }
-  }
+  claim every is_closed: Bool { is_unbeaten(car, steps, is_closed, result) }
 
   List.filled_by(steps.size, at => {
     min(car.limit(steps[previous(at, steps.size)]), car.limit(steps[at]))
@@ -318,12 +302,6 @@ fn limit_by_brakes(car: Car, steps: [Step], slowest: Size, edit squared: List<In
     invariant every i in 0..count {
       if (if i < slowest { i + count } else { i }) >= slowest + offset {
         can_brake(car, steps[i], squared[i], squared[next(i, count)])
-      }
-    }
-
-    invariant every i in 0..count {
-      if can_accelerate(car, steps[i], (old squared)[i], (old squared)[next(i, count)]) {
-        can_accelerate(car, steps[i], squared[i], squared[next(i, count)])
       }
     }
 

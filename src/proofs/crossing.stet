@@ -10,9 +10,7 @@ proof fn arc_is_staircase(ahead: Int, across: Int, curve: Curve) {
     40 * ahead + 20,
     curve.radius_meters() - 40 * across,
     curve.radius_meters(),
-  ) == (0 <= across <= ahead <= across + 1 and ahead < curve.span) by {
-    cases curve
-  }
+  ) == (0 <= across <= ahead <= across + 1 and ahead < curve.span)
 }
 
 proof fn shape_of(joint: Pose, part: Piece, square: Square) {
@@ -33,13 +31,5 @@ pub proof fn collisions_are_real(laid: [Tile], pieces: [Piece], square: Square) 
   require follow_road(laid, pieces)
   claim ground.is_too_low(pieces, square) == any i in 0..laid.size {
     laid[i].square == square and any j in 0..laid.size { collide(laid, i, j) }
-  }
-
-  prove every i in 0..laid.size {
-    every j in 0..laid.size {
-      if laid[i].square == square and laid[j].square == square {
-        collide(laid, i, j) == ground.lack_headroom(pieces, laid[i].piece, laid[j].piece, square)
-      }
-    }
   }
 }

@@ -5,8 +5,5 @@ proof fn faster_in_is_faster_out(car: Car, step: Step, slow: Int, fast: Int, exi
   about can_accelerate(car, step, slow, exit), can_accelerate(car, step, fast, exit)
   claim if slow <= fast and can_accelerate(car, step, slow, exit) {
     can_accelerate(car, step, fast, exit)
-  } by {
-    cases car
-    cases step.piece
   }
 }
