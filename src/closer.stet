@@ -81,6 +81,7 @@ pub fn offers(track: [Piece]) -> List<Offer> {
   found
 }
 
+// Picks the offers from the search's runs. `has_room` says whether a run adds no clash.
 fn choose(runs: [List<Piece>], has_room: fn([Piece]) -> Bool) -> List<Offer> {
   proved require are_best_first(runs)
   claim result.is_empty() == runs.is_empty()
@@ -183,9 +184,9 @@ fn add_runs(edit runs: Set<List<Piece>>, from: Pose, bends: [Piece]) {
   claim runs.size >= old runs.size
   claim if is_near(from) and bends == all_round(from.heading) { runs.size > 0 }
 
+  // Here and below, `is_sure` picks out the case that's bound to give a run (see proofs/closer).
   spec is_sure = is_near(from) and bends == all_round(from.heading)
   landing = from.after_all(bends)
-
   if landing.heading != pose.start.heading { return }
   headings = List.filled_by(bends.size + 1, at => from.after_all(bends[..at]).heading)
   prove if is_sure { faces_every_way(headings) }
@@ -336,9 +337,7 @@ fn axis_choices(signs: [Int], distance: Int, extras: [Int]) -> List<List<Int>> {
           spans(choices[before.size], signs, distance, extra)
         }
 
-        legs = List.filled_by(signs.size, at => forward[at] + back[at])
-
-        choices.push(legs)
+        choices.push(List.filled_by(signs.size, at => forward[at] + back[at]))
       }
     }
   }

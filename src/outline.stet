@@ -123,7 +123,7 @@ pub spec fn is_move_out(
     }
 }
 
-// `with` is `without` and one more row, at `at`. Each other row is in the same sections in both.
+// Leaving aside the one heading that's added at `at`, each row is in the same sections in both.
 spec fn nest_alike(without: [Row], with_heading: [Row], at: Int) -> Bool {
   every inner in 0..without.size {
     every outer in 0..without.size {
