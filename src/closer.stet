@@ -74,6 +74,12 @@ pub fn offers(track: [Piece]) -> List<Offer> {
     result.size > 0
   }
 
+  // What's offered is all that `choose` picks from all that the search finds.
+  claim any candidates(from) returned runs {
+    from.place() == place
+      and any choose(given, _) returned chosen { given == runs and chosen == result }
+  }
+
   end = pose.start.after_all(track)
   occupied = crossing.tiles(pose.start, track).group_by(tile => tile.square)
   found = choose(candidates(end), run => is_clear(end, run, occupied))

@@ -38,6 +38,7 @@ pub type Survey {
   claim speed.is_drivable(@car, @steps, @squared_speeds)
   claim speed.is_possible(@car, @steps, @is_closed, @squared_speeds)
   claim speed.is_unbeaten(@car, @steps, @is_closed, @squared_speeds)
+  claim @efforts == braking.efforts(@car, @steps, @squared_speeds)
 
 pub fn Survey.of(pieces: [Piece], car: Car) -> Survey {
   claim result.pieces == pieces and result.car == car
