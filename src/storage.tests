@@ -81,3 +81,15 @@ test "a file that something else has changed or created is kept, however often a
     expect file.needs_saving(straight(length)) and Fs.files["track.json"] == "someone else's"
   }
 }
+
+test "another editor's save is kept, even if it's a design that this one was refused" {
+  run_as_written()
+  var theirs = DesignFile.open("track.json")
+  theirs.save(straight(3))
+  var mine = DesignFile.open("track.json")
+  theirs.save(straight(6))
+  expect mine.save(straight(4)) fails Problem.changed_by_other
+  theirs.save(straight(4))
+  expect mine.save(straight(5)) fails Problem.changed_by_other
+  expect saved() == straight(4)
+}
