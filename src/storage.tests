@@ -93,3 +93,34 @@ test "another editor's save is kept, even if it's a design that this one was ref
   expect mine.save(straight(5)) fails Problem.changed_by_other
   expect saved() == straight(4)
 }
+
+// There are few designs, so that the two editors often make the same one.
+type FewLengths = Int where 1 <= it <= 4
+data Attempt { is_second_editor: Bool, length: FewLengths, is_disk_full: Bool }
+type Attempts = List<Attempt> where it.size <= 16
+
+test "an editor saves exactly when the file is as it left it" (attempts: Attempts) {
+  run_as_written()
+  var first = DesignFile.open("track.json")
+  first.save(straight(1))
+  var editors = [first, DesignFile.open("track.json")], in_file = 1
+
+  // After a disk error, an editor can't tell whether it left the old design or the new one.
+  var left: [List<Int>; 2] = [[1], [1]]
+  for attempt in attempts {
+    (who, length) = (if attempt.is_second_editor { 1 } else { 0 }, attempt.length)
+    Fs.free_bytes = if attempt.is_disk_full { 0 } else { 1_000_000 }
+    if in_file != length and not left[who].has(in_file) {
+      expect editors[who].save(straight(length)) fails Problem.changed_by_other
+    } else if in_file != length and attempt.is_disk_full {
+      expect editors[who].save(straight(length)) fails io.Error { reason: :full, .. }
+      left[who] = [in_file, length]
+    } else {
+      editors[who].save(straight(length))
+      left[who] = [length]
+      in_file = length
+    }
+
+    expect saved() == straight(in_file)
+  }
+}
