@@ -17,8 +17,8 @@ pub type DesignFile {
   path: Path,
   // The design that was last read or saved.
   pub readonly design: Frozen<Design>,
-  // What the file holds, unless something else has written it. A save that fails may still have
-  // reached the disk, so there can be several.
+  // What the file holds, unless something else has written it. A write that fails may still have
+  // reached the disk, so there can be two.
   expected: List<Frozen<List<u8>>>,
   last_save_failed: Bool = false,
 }
@@ -39,13 +39,14 @@ pub fn DesignFile.needs_saving(self, design: Frozen<Design>) -> Bool {
 
 pub fn DesignFile.save(edit self, take design: Frozen<Design>) {
   bytes = Frozen.of(design.to_json().into_bytes())
-  @expected.push_unique(bytes)
   @last_save_failed = true
   io.update(@path, found => {
-    if found is some(there) and not @expected.any(own => own.value == there) {
+    if found is some(there) and not (@expected + [bytes]).any(own => own.value == there) {
       fail Problem.changed_by_other
     }
 
+    // From here on, the file can only stay as it was found, or take the new bytes.
+    @expected = @expected.filter(own => found is some(there) and own.value == there) + [bytes]
     copy bytes.value
   })
 
