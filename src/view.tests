@@ -180,3 +180,16 @@ test "Z redoes, G dissolves, and Shift with ↓ moves on past a like piece" {
   expect rows_after("hG") == ["tight left", "tight left"]
   expect rows_after("llskk\x1b[1;2B\x1b[1;2B") == ["medium left", "straight 80 m", "medium left"]
 }
+
+const not_saved = "Not saved: the disk is full"
+
+fn unsaved_app() -> App {
+  App { ..App.new(Design { outline: Outline.of([:straight(3)]) }), save_warning: not_saved }
+}
+
+test "the warning of a failed save stays while runs are compared" {
+  var app = unsaved_app(), session = ui.Session.new((80, 24))
+  session.send_keys("c", uses_alt: false)
+  screen = render(edit session, edit app).text()
+  expect screen.contains("Runs that close it") and screen.contains(not_saved)
+}
