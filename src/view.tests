@@ -183,13 +183,19 @@ test "Z redoes, G dissolves, and Shift with ↓ moves on past a like piece" {
 
 const not_saved = "Not saved: the disk is full"
 
-fn unsaved_app() -> App {
-  App { ..App.new(Design { outline: Outline.of([:straight(3)]) }), save_warning: not_saved }
+// A section is selected, so that every key that opens a screen or a dialog does so.
+fn unsaved_screen_after(keys: Str) -> Text {
+  design = Design { outline: Outline.section("Pit straight", [:straight(3)]) }
+  var app = App { ..App.new(design), save_warning: not_saved }, session = ui.Session.new((80, 24))
+  session.send_keys(keys, uses_alt: false)
+  render(edit session, edit app).text()
 }
 
 test "the warning of a failed save stays while runs are compared" {
-  var app = unsaved_app(), session = ui.Session.new((80, 24))
-  session.send_keys("c", uses_alt: false)
-  screen = render(edit session, edit app).text()
+  screen = unsaved_screen_after("c")
   expect screen.contains("Runs that close it") and screen.contains(not_saved)
+}
+
+test "no key hides the warning of a failed save" {
+  expect unsaved_screen_after("{each(Command.all).key}").lines().has(not_saved)
 }
