@@ -23,8 +23,8 @@ pub fn show(edit app: App) {
     false
   })
 
-  if app.dialog is some(:closing(_)) { return closing_screen(edit app) }
-  editing_screen(edit app)
+  if app.dialog is some(:closing(_)) { closing_screen(edit app) } else { editing_screen(edit app) }
+  if app.save_warning is some(warning) { ui.label(warning, style: alarm) }
   match app.dialog {
     none | some(:closing(_)) => {}
     some(:help) => help_dialog(edit app)
@@ -50,7 +50,6 @@ fn editing_screen(edit app: App) {
     ui.label(app.notice, style: Style { color: :yellow })
   }
 
-  if app.save_warning is some(warning) { ui.label(warning, style: alarm) }
   keys.handle(edit app)
 }
 
