@@ -2,6 +2,7 @@
 //
 // Whole screens are tested with a ui.Session. This is for real files, and a track of real size.
 import exec
+import file_details
 import io
 import net
 import settings
@@ -16,19 +17,21 @@ fn wait_for(terminal: net.Conn, edit screen: tui.Pane, text: Str) {
   }
 }
 
-// Opens designs/track.json, and for each step types its keys and waits for its text. Then it quits.
-fn edit_design(steps: [(Str, Str)]) {
+// Opens a design from work/, and for each step types its keys and waits for its text. Then it
+// quits.
+fn edit_design(file: Str, steps: [(Str, Str)]) {
   program = settings.program("PROGRAM") else panic("PROGRAM isn't set")
   options = exec.Start {
     input: :terminal,
     output: :terminal,
+    folder: "work",
     rows: 24,
     columns: 80,
     input_permit: exec.any_input(),
   }
 
   :started(child) =
-    exec.start("{program} designs/track.json", options) else panic("it didn't start")
+    exec.start("{program} {exec.any_argument(file)}", options) else panic("it didn't start")
   terminal = Exec.stream(child, :input) else panic("it has no terminal")
   var screen = tui.Pane.new(80, 24, 0)
   wait_for(terminal, edit screen, "Sequence")
@@ -52,17 +55,34 @@ fn large_design() -> Text {
   `{"outline":{"rows":[` + rows + "]}}"
 }
 
-fn main() {
-  io.make_folders("designs")
-  edit_design([("s++++++++h", "Open"), ("c", "With this run"), ("\re", "Exported track.svg")])
-  if not io.read_text("track.svg").contains(">P1<") { panic("no passing place is marked") }
-  edit_design([("", "Closed"), ("x", "Open")])
+// The limits in package.stet decide which links are followed, and only the built program has them.
+fn edit_through_links() {
+  io.make_folders("elsewhere")
+  file_details.make_symlink("../elsewhere", "work/synced")
+  file_details.make_symlink("../elsewhere/oval.json", "work/current.json")
+  edit_design("synced/oval.json", [("lllle", "Exported oval.svg")])
+  edit_design("current.json", [("", "Closed"), ("xe", "Exported current.svg")])
+  edit_design("../elsewhere/oval.json", [("", "Open")])
+}
 
-  io.save("designs/track.json", large_design())
-  edit_design([
+fn main() {
+  track = "designs/track.json"
+  io.make_folders("work/designs")
+  edit_design(track, [
+    ("s++++++++h", "Open"),
+    ("c", "With this run"),
+    ("\re", "Exported track.svg"),
+  ])
+  if not io.read_text("work/track.svg").contains(">P1<") { panic("no passing place is marked") }
+  edit_design(track, [("", "Closed"), ("x", "Open")])
+
+  io.save("work/designs/track.json", large_design())
+  edit_design(track, [
     ("", "no headroom in 44 squares"),
     ("x", "Open"),
     ("c", "With this run"),
     ("\re", "Exported track.svg"),
   ])
+
+  edit_through_links()
 }
