@@ -59,13 +59,13 @@ pub fn DesignFile.save(edit self, take design: Frozen<Design>) {
 pub fn DesignFile.export(self, design: Design) -> Text {
   whole = @path.display()
   (stem, _) = (whole.split('/').last() else panic("a split has a part")).cut_last('.')
-  picture = "{stem}.svg"
+  picture: Path = "./{stem}.svg"
 
   // The design's file may not exist yet, and then only `is_within` can tell.
-  if io.is_same_file("./{picture}", @path) or io.is_within(@path, "./{picture}") {
+  if io.is_same_file(picture, @path) or io.is_within(@path, picture) {
     fail Problem.would_replace_design
   }
 
-  io.save("./{picture}", export.svg(design))
-  picture
+  io.save(picture, export.svg(design))
+  "{stem}.svg"
 }
