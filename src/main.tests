@@ -1,4 +1,5 @@
 // These tests run the real main on a fake terminal. Time is simulated, so waiting takes no time.
+import file_details
 import sockets { FakeSignals }
 import system { FakeDisk, FakeEnv, FakeLog, FakeStdin, FakeStdout }
 import unix { FakeTerminal }
@@ -97,4 +98,12 @@ test "a picture never takes the place of a design that isn't saved yet" {
   Stdin.after(1s, "se")
   Stdin.after(2s, "q")
   expect main() == 0 and DesignFile.open("track.svg").design.pieces() == [:straight(2)]
+}
+
+test "a picture never takes the place of a new design that's reached through a link" {
+  run_as_written()
+  file_details.make_symlink("track.svg", "track.json")
+  Stdin.after(1s, "se")
+  Stdin.after(2s, "q")
+  expect main() == 0 and saved_pieces() == [:straight(2)]
 }
