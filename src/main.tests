@@ -3,6 +3,7 @@ import file_details
 import sockets { FakeSignals }
 import system { FakeDisk, FakeEnv, FakeLog, FakeStdin, FakeStdout }
 import unix { FakeTerminal }
+import ./design { Design }
 import ./piece { Piece }
 
 with Env = FakeEnv { vars: Map(), arguments: ["track.json"] },
@@ -106,4 +107,20 @@ test "a picture never takes the place of a new design that's reached through a l
   Stdin.after(1s, "se")
   Stdin.after(2s, "q")
   expect main() == 0 and saved_pieces() == [:straight(2)]
+}
+
+test "an export is refused whatever name the design has for the picture's file" {
+  run_as_written()
+  Fs.ignores_case = true  // as on a Mac
+  file_details.make_symlink("track.svg", "track.link")
+  file_details.make_symlink("track.link", "track.chain")
+  file_details.make_symlink(".", "again")
+  name =
+    each("track.svg", "./track.svg", "track.SVG", "track.link", "track.chain", "again/track.svg")
+  Env.arguments = [name]
+  if each(false, true) { io.save("track.svg", Design {}.to_json()) }
+  Stdin.after(1s, "se")
+  Stdin.after(2s, "q")
+  expect main() == 0 and Stdout.out.contains("Not exported")
+  expect DesignFile.open("track.svg").design.pieces() == [:straight(2)]
 }
