@@ -20,18 +20,24 @@ const save_delay = 300ms
 
 data State { app: App, file: DesignFile }
 
-// Editing goes on after a failure, and the save is tried again.
-fn autosave(edit state: State) {
-  if not state.file.needs_saving(state.app.editor.design) or not ui.every("save", save_delay) {
-    return
-  }
+fn State.needs_saving(self) -> Bool { @file.needs_saving(@app.editor.design) }
 
-  state.app.save_warning = none
-  state.file.save(state.app.editor.design) catch e { state.app.save_warning = "Not saved: {e}" }
+// Editing goes on after a failure, and the save is tried again.
+fn State.save(edit self) {
+  @app.save_warning = none
+  @file.save(@app.editor.design) catch e { @app.save_warning = "Not saved: {e}" }
+}
+
+fn autosave(edit state: State) {
+  if state.needs_saving() and ui.every("save", save_delay) { state.save() }
 }
 
 fn export_if_asked(edit state: State) {
   if not replace(edit state.app.wants_export, false) { return }
+
+  // Until the design's file exists, the export can't tell whether it's the picture's by another
+  // name.
+  if state.needs_saving() { state.save() }
   state.app.notice = ("Exported {state.file.export(state.app.editor.design.value)}") catch e {
     "Not exported: {e}"
   }
@@ -69,7 +75,7 @@ fn main() -> u8 {
   }
 
   design = state.app.editor.design
-  if state.file.needs_saving(design) {
+  if state.needs_saving() {
     state.file.save(design) catch e {
       Console.print(design.to_json())
       return io.report(1, "circuit: can't save the design, so it's printed above: {e}")

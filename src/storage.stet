@@ -61,7 +61,7 @@ pub fn DesignFile.export(self, design: Design) -> Text {
   (stem, _) = (whole.split('/').last() else panic("a split has a part")).cut_last('.')
   picture: Path = "./{stem}.svg"
 
-  // The design's file may not exist yet, and then only `is_within` can tell.
+  // If the design has never been saved, only `is_within` can tell.
   if io.is_same_file(picture, @path) or io.is_within(@path, picture) {
     fail Problem.would_replace_design
   }

@@ -59,7 +59,7 @@ test "a save that fails doesn't stop the next, even of the design from before it
 test "a picture never replaces its design" {
   run_as_written()
   var file = DesignFile.open("track.svg")
-  file.save(straight(1))
+  if each(true, false) { file.save(straight(1)) }
   expect file.export(straight(1).value) fails Problem.would_replace_design
 }
 
