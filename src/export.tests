@@ -50,9 +50,14 @@ fn badge_at(square: crossing.Square) -> Text {
   "<circle cx='{40 * square.x}.0' cy='{-40 * square.y}.0'"
 }
 
+// Returns the number at this position in an attribute, such as the first `viewBox="`.
+fn figure(text: Str, attribute: Str, position: Int) -> F64 {
+  (_, some(rest)) = text.cut_text(attribute) else panic("it has no {attribute}")
+  rest.split_in(ascii_set(` "'`)).get(position)?.to_float() else panic("it isn't a number")
+}
+
 fn picture_width(name: Str) -> F64 {
-  (_, rest) = picture_of([:straight(15), left, :straight(15)], name).cut_text(`viewBox="`)
-  (rest else "").words().get(2)?.to_float() else panic("it has a viewBox")
+  figure(picture_of([:straight(15), left, :straight(15)], name), `viewBox="`, 2)
 }
 
 test "a long name widens the picture" {
@@ -70,4 +75,15 @@ test "the picture marks the passing places of the design's own car" {
   half: List<Piece> = [:straight(12), :bend(:left, curve), :bend(:left, curve)]
   picture = svg(Design { car, outline: Outline.of(half + half) })
   expect picture.count(": pass at ") == count and picture.count("<circle") == 1 + count
+}
+
+test "a name in a wide script isn't cut off" {
+  // Each of these is at least one letter height wide, in any font.
+  count = each(5, 15, 40)
+  name = each("デ", "桥", "한", "🏁").repeat(count)
+  picture = picture_of([:straight(25), left, :straight(30)], name)
+  line = picture.lines().first_where(text => text.contains(name)) else panic("it's named")
+  expect line.contains("text-anchor='start'")
+  right_edge = figure(picture, `viewBox="`, 0) + figure(picture, `viewBox="`, 2)
+  expect figure(line, "x='", 0) + F64(count) * figure(picture, `font-size="`, 0) <= right_edge
 }
