@@ -1,5 +1,6 @@
 // Draws the track as an SVG picture, with its likely passing places numbered. One unit is a meter.
 import markup
+import unicode
 import ./design { Design }
 import ./outline { pieces_in }
 import ./pose
@@ -19,7 +20,7 @@ const clash_color = "#b3009e"
 const margin = 5.0
 const line_height = 1.5
 const caption_width = 40.0
-const character_width = 0.65
+const column_width = 0.65  // A wide character takes two columns.
 const name_offset = 1.8
 
 pub fn svg(design: Design) -> Text {
@@ -55,12 +56,12 @@ pub fn svg(design: Design) -> Text {
 fn side_margin(design: Design) -> F64 {
   names = design.outline.rows.filter_map(
     row => if row.depth == 0 and row.entry is :section(section) {
-      section.name.char_count()
+      unicode.display_width(section.name)
     } else {
       none
     }
   )
-  max(margin, name_offset + character_width * F64(names.max() else 0))
+  max(margin, name_offset + column_width * F64(names.max() else 0))
 }
 
 fn number(value: F64) -> Text { value.to_fixed(1) }
