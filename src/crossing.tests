@@ -1,7 +1,7 @@
 import math { pi }
 import ./piece
 import ./pose { start }
-import ./samples { Sketch, built, left }
+import ./samples { Sketch, built, left, right }
 
 fn squares_with(pieces: [Piece], wanted: Crossing) -> List<(Int, Int)> {
   laid = tiles(start, pieces)
@@ -87,20 +87,37 @@ test "the tiles are the squares that a car drives through, at its height" (sketc
   }
 }
 
-test "wherever a road 12 m wide overlaps itself too low, there's a clash" (sketch: Sketch) {
-  pieces = built(sketch)
+fn expect_overlaps_marked(pieces: [Piece]) {
   spots = drive(pieces)
   clashes = squares_with(pieces, :clash)
+  end = start.after_all(pieces)
   for index, a in spots {
+    is_near_end = spots[spots.size - 1].along - a.along < 12.0
     for b in spots[..index] {
       // Points that face each other across the start line are neighbors on the road.
       if a.along - b.along < 20.0 or b.along < 12.0 { continue }
+
+      // The road is cut off square, so its last few meters don't reach into the square ahead.
+      if is_near_end and square_of(b) == (Square { x: end.x, y: end.y }) { continue }
       if (a.x - b.x).hypot(a.y - b.y) < 12.0 and (a.height - b.height).abs() < 5.99 {
         here = square_of(a)
         expect clashes.any(((x, y)) => (x - here.x).abs() <= 1 and (y - here.y).abs() <= 1)
       }
     }
   }
+}
+
+test "wherever a road 12 m wide overlaps itself too low, there's a clash" (sketch: Sketch) {
+  expect_overlaps_marked(built(sketch))
+}
+
+test "a road that ends 6 m above a rising ramp is only too low once it goes on" {
+  medium = Piece.bend(:left, :medium)
+  out: List<Piece> = [:ramp(:up, 3), :ramp(:down, 1), medium, :straight(3), left, :ramp(:up, 1)]
+  pieces = out + [left, right, :straight(3), medium, :bend(:left, :fast)]
+  expect_overlaps_marked(pieces)
+  expect squares_with(pieces, :bridge) == [(0, 0)] and squares_with(pieces, :clash).is_empty()
+  expect squares_with(pieces + [each(left, :straight(1), :ramp(:up, 1))], :clash) == [(1, 0)]
 }
 
 test "any other square that's driven through twice is a bridge" (sketch: Sketch) {
