@@ -1,7 +1,11 @@
 # Notes
 
 ## Open questions
-None.
+1. Should work that can't be saved go to a second file? Today it's only printed at the end, so it's lost if the terminal's window is closed while "Not saved" is showing.
+2. Should quitting check that the file still holds the design? Today, if the file is deleted or replaced after the last edit, `q` ends with no warning, and the design is gone. Checking would also warn someone who only had a second window open to look.
+3. Should an export ask before it replaces a picture? Today it replaces one that was touched up by hand, or another design's: monza.v1 and monza.v2 both export to monza.svg. Rule 7 is taken to be about the design's file alone.
+4. Should braking in a bend share the tires' grip with cornering? Today it doesn't. After `s++++++++ll-s`, the touring car brakes at 11 m/s² while it corners at 13, which is 17 in all. Sharing would move such braking earlier.
+5. Should a ramp that runs exactly 6 m above another count as clear? Today a spiral that climbs 6 m a turn (`ul-l-sl-l-u`) is marked as too low. Clearing it means comparing heights point by point, and not square by square.
 
 ## Rules that must always hold
 1. My circuit is called closed only when its end meets its start exactly, in position, heading and height, and an open one always names what is off.
@@ -24,11 +28,11 @@ None.
 - Moving up or down stays inside a section. Moving out puts the row just after its section, which changes the road unless it was the last.
 - The selection follows a row that's moved, even past an identical one. An edit that leaves the design as it was isn't a step to undo.
 - Mirroring swaps left and right, and leaves ramps alone.
-- Folding is saved, but isn't a step to undo. The undo history lasts until the program ends.
+- Folding is saved, but isn't a step to undo. Undoing an edit puts the folds back as they were before it. The undo history lasts until the program ends.
 - A closing run has at most 4 bends and 12 pieces, and is added at the end as a section. Up to 5 are offered, each with different bends: the fewest pieces first, and then the shortest. Runs that add a clash are offered, with a warning, only if the search finds no others.
 - A run is always offered if the road ends within 1 km of the start line each way, and within 100 m of its height. The search doesn't try every run: it puts ramps first or last, and makes only small detours, so a run that's built by hand may have fewer pieces, or avoid a clash.
 - The cars' figures are made up, and are in src/speed.stet. Slopes change braking and acceleration, and cornering doesn't reduce either.
 - A likely passing place is a braking zone that follows at least 200 m at full throttle and sheds at least 30% of the speed, going by the km/h that are shown. The stop at the end of an open track isn't one.
 - A bend only interrupts full throttle where the tires' limit holds the car's speed steady. The kart takes fast and sweeping bends flat out, so they count toward its run, and are green.
-- An export replaces any earlier NAME.svg, unless that's the design's own file. An open track can be exported, and its picture says that it's open. The picture names only the outermost sections.
-- A new file isn't created until the first change. If a save fails, or something else has changed the file, a warning stays on the screen and the save is tried again. If it still fails at the end, the design is printed and the exit code is 1.
+- An export saves the design first, and replaces any earlier NAME.svg, unless that's the design's own file or a link. An open track can be exported, and its picture says that it's open. The picture names only the outermost sections.
+- A new file isn't created until the first change. If a save fails, or finds that something else has changed the file, a warning stays on the screen and the save is tried again. If it still fails at the end, the design is printed and the exit code is 1.
