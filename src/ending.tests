@@ -2,7 +2,10 @@
 import file_details
 import io
 import json
-import server/scenarios { HostProcess, main_host, read_file, start_command, wait, write_file }
+import unix { SignalKind }
+import server/scenarios {
+  HostProcess, main_host, read_file, set_disk_fault, start_command, wait, write_file,
+}
 import ./design { Design }
 import ./main
 import ./outline { Outline }
@@ -109,5 +112,105 @@ test "on a full disk the design is printed, and no spare is left" with scenarios
     expect quit(window) == 1
     expect closing_text(window).contains(track([:straight(2), left]).to_json().trim())
     expect file_names() == ["t.json"] and design_in("t.json") == track([:straight(2)])
+  })
+}
+
+table Ending | keys: Str | signal: SignalKind? | usual_exit: Int | failed_exit: Int {
+  quit       | "q"       | none                | 0               | 1
+  ctrl_c     | "\x03"    | none                | 130             | 1
+  hangup     | ""        | some(:hup)          | 129             | 129
+  sigint     | ""        | some(:int)          | 130             | 130
+  sigquit    | ""        | some(:quit)         | 131             | 131
+  sigterm    | ""        | some(:term)         | 143             | 143
+}
+
+fn end(window: HostProcess, ending: Ending) -> Int? {
+  if ending.signal is some(signal) { window.signal(signal) } else { window.type_text(ending.keys) }
+  window.wait_for_exit(10s)
+}
+
+// What can stop t.json from taking a design, and how the closing message puts it.
+table Obstacle | reason: Str {
+  replaced     | "something else has changed the file"
+  denied       | "denied"
+  folder       | "folder"
+  stuck_save   | "busy"
+}
+
+fn with_obstacle(obstacle: Obstacle, scene: fn()) {
+  match obstacle {
+    :replaced => write_file("t.json", "junk")
+    :denied => main_host().run_function(() => file_details.chmod("t.json", 0))
+    :folder => main_host().run_function(() => {
+      io.remove("t.json")
+      io.make_folders("t.json")
+    })
+    :stuck_save => {
+      // Another window is suspended halfway through a save, so it holds the file's lock.
+      other = open("t.json")
+      set_disk_fault(:slow(2s))
+      press(other, "+")
+      other.signal(:stop)
+      set_disk_fault(:ok)
+    }
+  }
+
+  before = read_file("t.json")
+  scene()
+  expect read_file("t.json") == before
+}
+
+test "however a window ends, work that its file can't take is in the named spare" with scenarios {
+  (ending, obstacle, pause) = (each(Ending.all), each(Obstacle.all), each(10ms, 1s))
+  with_one_straight(() => {
+    window = open("t.json")
+    with_obstacle(obstacle, () => {
+      window.type_text("l")
+      wait(pause)
+      expect end(window, ending) == ending.failed_exit
+    })
+
+    expect design_in("t.unsaved.json") == track([:straight(2), left])
+    message = closing_text(window).trim()
+    expect message.contains("t.unsaved.json") and message.contains(obstacle.reason)
+    expect message.lines().size == 1
+  })
+}
+
+test "a signal during the last save doesn't lose the work" with scenarios {
+  (ending, signal) =
+    (each(Ending.quit, Ending.ctrl_c, Ending.hangup), each(SignalKind.hup, :int, :quit, :term))
+  with_one_straight(() => {
+    window = open("nope/t.json")
+    press(window, "l")
+    set_disk_fault(:slow(500ms))
+    if ending.signal is some(first) { window.signal(first) } else { window.type_text(ending.keys) }
+    wait(100ms)
+    window.signal(signal)
+    expect window.wait_for_exit(10s) is not none
+    expect design_in("t.unsaved.json") == track([left])
+    expect closing_text(window).contains("t.unsaved.json")
+  })
+}
+
+test "windows that end at once each get a spare of their own" with scenarios {
+  with_one_straight(() => {
+    main_host().run_function(() => {
+      io.make_folders("t.unsaved.json")
+      file_details.make_symlink("t.json", "t.3.unsaved.json")
+    })
+
+    windows = List.filled_by(3, _ => open("nope/t.json"))
+    for at, window in windows { press(window, "s" + "+".repeat(at)) }
+    set_disk_fault(:slow(100ms))
+    for window in windows { window.signal(:hup) }
+    for at, window in windows {
+      expect window.wait_for_exit(10s) == 129
+      expect ["t.2.unsaved.json", "t.4.unsaved.json", "t.5.unsaved.json"].any(name => {
+        closing_text(window).contains(name) and design_in(name) == track([:straight(2 + at)])
+      })
+    }
+
+    expect design_in("t.json") == track([:straight(2)])
   })
 }

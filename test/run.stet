@@ -17,9 +17,13 @@ fn wait_for(terminal: net.Conn, edit screen: tui.Pane, text: Str) {
   }
 }
 
-// Opens a design from work/, and for each step types its keys and waits for its text. Then it
-// quits.
-fn edit_design(file: Str, steps: [(Str, Str)]) {
+fn terminal_of(child: exec.Child) -> net.ConnId {
+  Exec.stream(child, :input) else panic("it has no terminal")
+}
+
+// Opens a design from work/, and for each step types its keys and waits for its text. It's left
+// running.
+fn start_editing(file: Str, steps: [(Str, Str)]) -> exec.Child {
   program = settings.program("PROGRAM") else panic("PROGRAM isn't set")
   options = exec.Start {
     input: :terminal,
@@ -32,7 +36,7 @@ fn edit_design(file: Str, steps: [(Str, Str)]) {
 
   :started(child) =
     exec.start("{program} {exec.any_argument(file)}", options) else panic("it didn't start")
-  terminal = Exec.stream(child, :input) else panic("it has no terminal")
+  terminal = terminal_of(child)
   var screen = tui.Pane.new(80, 24, 0)
   wait_for(terminal, edit screen, "Sequence")
   for (keys, text) in steps {
@@ -40,6 +44,12 @@ fn edit_design(file: Str, steps: [(Str, Str)]) {
     wait_for(terminal, edit screen, text)
   }
 
+  child
+}
+
+fn edit_design(file: Str, steps: [(Str, Str)]) {
+  child = start_editing(file, steps)
+  terminal = terminal_of(child)
   terminal.add("q".bytes)
 
   // Read to the end, since it can't end while the terminal's buffer is full.
@@ -65,6 +75,22 @@ fn edit_through_links() {
   edit_design("../elsewhere/oval.json", [("", "Open")])
 }
 
+// Only a real terminal can be closed, and the limits have to allow the spare.
+fn close_with_unsaved_work() {
+  io.save("work/designs/large.json", large_design())
+  file_details.make_symlink("../nowhere", "work/large.unsaved.json")
+  child = start_editing("designs/large.json", [])
+  io.save("work/designs/large.json", "junk")
+  terminal = terminal_of(child)
+  terminal.add("v".bytes)
+  var screen = tui.Pane.new(80, 24, 0)
+  wait_for(terminal, edit screen, "Not saved")
+  Net.close(terminal)
+  if not exec.wait_for_end(child) is :killed(1) { panic("it didn't end by SIGHUP") }
+  if io.exists("nowhere") { panic("the spare went through a link") }
+  edit_design("large.2.unsaved.json", [("", "no headroom in 44 squares"), ("", "formula car")])
+}
+
 fn main() {
   track = "designs/track.json"
   io.make_folders("work/designs")
@@ -85,4 +111,5 @@ fn main() {
   ])
 
   edit_through_links()
+  close_with_unsaved_work()
 }
