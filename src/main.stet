@@ -2,6 +2,7 @@
 import cli
 import io
 import screen_io { ScreenIo }
+import sockets
 import terminal
 import extra/term_ui as ui
 import ./app { App }
@@ -18,6 +19,11 @@ Options is cli.Cli { file as "FILE" }
 const time_to_stop = 5s
 const save_delay = 300ms
 
+// How long a save waits for another window's, which may be stuck. While editing, that has to leave
+// time for keys before the next try. At the end, it has to leave time for a spare.
+const wait_while_editing = save_delay / 2
+const wait_at_end = time_to_stop / 2
+
 data State { app: App, file: DesignFile }
 
 fn State.needs_saving(self) -> Bool { @file.needs_saving(@app.editor.design) }
@@ -25,7 +31,9 @@ fn State.needs_saving(self) -> Bool { @file.needs_saving(@app.editor.design) }
 // Editing goes on after a failure, and the save is tried again.
 fn State.save(edit self) {
   @app.save_warning = none
-  @file.save(@app.editor.design) catch e { @app.save_warning = "Not saved: {e}" }
+  @file.save(@app.editor.design, wait_while_editing) catch e {
+    @app.save_warning = "Not saved: {e}"
+  }
 }
 
 fn autosave(edit state: State) {
@@ -47,7 +55,7 @@ fn export_if_asked(edit state: State) {
 fn run_on_screen(edit state: State) -> ui.Ending {
   // No key uses Alt, so a key that quickly follows Esc isn't lost.
   options = ui.Options { uses_alt: false }
-  (ending, received) = terminal.full_screen(time_to_stop, screen => with ScreenIo = screen.io() {
+  (ending, _) = terminal.full_screen(time_to_stop, screen => with ScreenIo = screen.io() {
     ui.run(edit state, options, (edit draft, edit provider) => with ui.View = edit provider {
       view.show(edit draft.app)
       autosave(edit draft)
@@ -55,9 +63,47 @@ fn run_on_screen(edit state: State) -> ui.Ending {
     })
   })
 
-  // If a signal stopped the program, it exits by that signal once main has returned.
-  if received is some(signal) { Signals.exit_with_signal(signal) }
   ending
+}
+
+// Returns false if the design's own file can't take it. It then goes to a spare, or failing that to
+// the terminal.
+fn keep_work(edit state: State) -> Bool {
+  claim if result { DesignFile.save never failed }
+  claim if not result { DesignFile.save_spare returned _ or Console.print called }
+  claim before DesignFile.save_spare(_, kept) {
+    DesignFile.save failed and kept == old state.app.editor.design.value
+  }
+
+  claim before Console.print(_) { DesignFile.save_spare failed }
+
+  design = state.app.editor.design
+  if not state.needs_saving() { return true }
+  state.file.save(design, wait_at_end) catch problem {
+    spare = state.file.save_spare(design.value) catch e {
+      Console.print(design.to_json())
+      Log.line("circuit: can't save the design, so it's printed above: {problem}")
+      Log.line("circuit: can't write a spare either: {e}")
+      return false
+    }
+
+    Log.line("circuit: can't save the design, so it's in {spare}: {problem}")
+    return false
+  }
+
+  true
+}
+
+// Returns the exit code.
+fn run_to_end(edit state: State) -> u8 {
+  exit_code: u8 = match run_on_screen(edit state) {
+    :quit => 0
+    :interrupted => 130  // as a shell reports Ctrl-C
+  } catch e {
+    io.report(1, "circuit: can't use the terminal: {e}")
+  }
+
+  if as_cleanup(() => keep_work(edit state)) { exit_code } else { 1 }
 }
 
 fn main() -> u8 {
@@ -67,20 +113,12 @@ fn main() -> u8 {
   }
 
   var state = State { app: App.new(file.design.value), file }
-  exit_code: u8 = match run_on_screen(edit state) {
-    :quit => 0
-    :interrupted => 130  // as a shell reports Ctrl-C
-  } catch e {
-    io.report(1, "circuit: can't use the terminal: {e}")
-  }
 
-  design = state.app.editor.design
-  if state.needs_saving() {
-    state.file.save(design) catch e {
-      Console.print(design.to_json())
-      return io.report(1, "circuit: can't save the design, so it's printed above: {e}")
-    }
-  }
+  // The screen only catches signals while it's open, and one may also come during the last save.
+  (exit_code, received) =
+    sockets.until_signal([:hup, :int, :quit, :term], time_to_stop, () => run_to_end(edit state))
 
+  // If a signal stopped the program, it exits by that signal once main has returned.
+  if received is some(signal) { Signals.exit_with_signal(signal) }
   exit_code
 }

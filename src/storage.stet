@@ -1,4 +1,4 @@
-// Keeps a design in its file, and writes its picture.
+// Keeps a design in its file or else in a spare, and writes its picture.
 import io
 import json
 import ./design { Design }
@@ -37,10 +37,11 @@ pub fn DesignFile.needs_saving(self, design: Frozen<Design>) -> Bool {
   @last_save_failed or design != @design
 }
 
-pub fn DesignFile.save(edit self, take design: Frozen<Design>) {
+// `wait` is how long to wait for another window's save to finish.
+pub fn DesignFile.save(edit self, take design: Frozen<Design>, wait: Duration = forever) {
   bytes = Frozen.of(design.to_json().into_bytes())
   @last_save_failed = true
-  io.update(@path, found => {
+  io.update(@path, wait: wait, found => {
     if found is some(there) and not (@expected + [bytes]).any(own => own.value == there) {
       fail Problem.changed_by_other
     }
@@ -53,6 +54,33 @@ pub fn DesignFile.save(edit self, take design: Frozen<Design>) {
   @design = design
   @expected = [bytes]
   @last_save_failed = false
+}
+
+// The NAME in NAME.unsaved.json, which is the file's name without its folders or a final .json.
+fn DesignFile.name(self) -> Text {
+  whole = @path.display()
+  file_name = whole.trim_chars("/").split('/').last() else panic("a split has a part")
+  (stem, ending) = file_name.cut_last('.')
+  if ending?.lower_ascii() == "json" { stem } else { file_name }
+}
+
+// Writes the design to a new file in the working folder, and returns that file's name.
+pub fn DesignFile.save_spare(self, design: Design) -> Text {
+  // A spare never replaces or removes anything.
+  claim never uses files except [io.save_new]
+  claim if succeeds { io.save_new returned _ }
+
+  (name, text) = (@name(), design.to_json())
+  var number = 1
+  loop {
+    spare: Text = if number == 1 { "{name}.unsaved.json" } else { "{name}.{number}.unsaved.json" }
+    io.save_new("./{spare}", text) catch io.Error { reason: :exists, .. } {
+      number += 1
+      continue
+    }
+
+    return spare
+  }
 }
 
 // Writes NAME.svg in the working folder, for a design in NAME.json. Returns the picture's name.
