@@ -4,7 +4,7 @@ import io
 import json
 import unix { SignalKind }
 import server/scenarios {
-  HostProcess, main_host, read_file, set_disk_fault, start_command, wait, write_file,
+  HostProcess, main_host, read_file, remove_file, set_disk_fault, start_command, wait, write_file,
 }
 import ./design { Design }
 import ./main
@@ -212,5 +212,35 @@ test "windows that end at once each get a spare of their own" with scenarios {
     }
 
     expect design_in("t.json") == track([:straight(2)])
+  })
+}
+
+// What s++h makes.
+fn straight_and_hairpin() -> Design {
+  var design = track([:straight(4)])
+  _ = design.outline.append(Outline.section("Hairpin", [
+    :bend(:left, :tight),
+    :bend(:left, :tight),
+  ]))
+  design
+}
+
+test "quitting saves the design again if its file was deleted" with scenarios {
+  with_one_straight(() => {
+    window = open("new.json")
+    press(window, "s++h")
+    remove_file("new.json")
+    expect quit(window) == 0 and design_in("new.json") == straight_and_hairpin()
+    expect file_names() == ["new.json", "t.json"]
+  })
+}
+
+test "quitting writes a spare if the design's file was replaced" with scenarios {
+  with_one_straight(() => {
+    window = open("new.json")
+    press(window, "s++h")
+    write_file("new.json", "junk")
+    expect quit(window) == 1 and read_file("new.json") == "junk"
+    expect design_in("new.unsaved.json") == straight_and_hairpin()
   })
 }
