@@ -10,6 +10,7 @@ import ./design { Design }
 import ./main
 import ./outline { Outline }
 import ./piece { Piece }
+import ./speed { Car }
 
 const left = Piece.bend(:left, :medium)
 
@@ -242,5 +243,59 @@ test "quitting writes a spare if the design's file was replaced" with scenarios 
     write_file("new.json", "junk")
     expect quit(window) == 1 and read_file("new.json") == "junk"
     expect design_in("new.unsaved.json") == straight_and_hairpin()
+  })
+}
+
+// What can become of own/t.json after a window's last key.
+type Fate = untouched | read_only | deleted | folder_deleted | emptied | replaced | unreadable
+
+fn Fate.apply(self) {
+  main_host().run_function(() => match self {
+    :untouched => {}
+    :read_only => file_details.chmod("own", 0o555)
+    :deleted => io.remove("own/t.json")
+    :folder_deleted => io.remove_tree("own")
+    :emptied => io.save("own/t.json", "")
+    :replaced => io.save("own/t.json", track([left]).to_json())
+    :unreadable => file_details.chmod("own/t.json", 0o200)
+  })
+}
+
+fn disk_changes() -> Int { main_host().edit_disk((edit disk) => disk.changes_tried) }
+
+test "a saved design outlasts its window, whatever becomes of the file" with scenarios {
+  (ending, fate) = (each(Ending.all), each(Fate.all))
+
+  // The last two are saved twice, and leave the design as it was opened.
+  (keys, car) = each(("v", Car.formula), ("v z", Car.touring), ("jf f", Car.touring))
+  design = Design { ..straight_and_hairpin(), car }
+  with_one_straight(() => {
+    write_file("own/t.json", straight_and_hairpin().to_json())
+    window = open("own/t.json")
+    for step in keys.words() { press(window, step) }
+    fate.apply()
+    (found, changes) = (read_file("own/t.json"), disk_changes())
+    exit_code = end(window, ending)
+    if fate is :untouched | :read_only | :deleted {
+      expect exit_code == ending.usual_exit and closing_text(window) == ""
+      expect design_in("own/t.json") == design and read_file("t.unsaved.json") is none
+      expect fate is :deleted or disk_changes() == changes
+    } else {
+      expect exit_code == ending.failed_exit and closing_text(window).contains("t.unsaved.json")
+      expect design_in("t.unsaved.json") == design and read_file("own/t.json") == found
+    }
+  })
+}
+
+test "a window that only looked writes nothing and ends quietly" with scenarios {
+  (ending, fate) = (each(Ending.all), each(Fate.all))
+  with_one_straight(() => {
+    write_file("own/t.json", track([:straight(2)]).to_json())
+    window = open("own/t.json")
+    press(window, "jk")
+    fate.apply()
+    changes = disk_changes()
+    expect end(window, ending) == ending.usual_exit
+    expect closing_text(window) == "" and disk_changes() == changes
   })
 }
