@@ -1,10 +1,9 @@
 # Notes
 
 ## Open questions
-1. Should quitting check that the file still holds the design? Today, if the file is deleted or replaced after the last edit, `q` ends with no warning, and the design is gone. Checking would also warn someone who only had a second window open to look.
-2. Should an export ask before it replaces a picture? Today it replaces one that was touched up by hand, or another design's: monza.v1 and monza.v2 both export to monza.svg. Rule 7 is taken to be about the design's file alone.
-3. Should braking in a bend share the tires' grip with cornering? Today it doesn't. After `s++++++++ll-s`, the touring car brakes at 11 m/s² while it corners at 13, which is 17 in all. Sharing would move such braking earlier.
-4. Should a ramp that runs exactly 6 m above another count as clear? Today a spiral that climbs 6 m a turn (`ul-l-sl-l-u`) is marked as too low. Clearing it means comparing heights point by point, and not square by square.
+1. Should an export ask before it replaces a picture? Today it replaces one that was touched up by hand, or another design's: monza.v1 and monza.v2 both export to monza.svg. Rule 7 is taken to be about the design's file alone.
+2. Should braking in a bend share the tires' grip with cornering? Today it doesn't. After `s++++++++ll-s`, the touring car brakes at 11 m/s² while it corners at 13, which is 17 in all. Sharing would move such braking earlier.
+3. Should a ramp that runs exactly 6 m above another count as clear? Today a spiral that climbs 6 m a turn (`ul-l-sl-l-u`) is marked as too low. Clearing it means comparing heights point by point, and not square by square.
 
 ## Rules that must always hold
 1. My circuit is called closed only when its end meets its start exactly, in position, heading and height, and an open one always names what is off.
@@ -16,6 +15,7 @@
 7. My work isn't lost: an edit can be undone, and a file that the program can't read, or that someone else changed, is never overwritten.
 8. The gap that I'm shown is the true distance from the end of my road to the start line, whichever way the road ends up heading.
 9. Keeping my work never overwrites anything else: not another window's save, and not an earlier spare.
+10. When the program ends after I've changed a design, that design is in its own file or in the spare that the message names, so long as either can be written.
 
 ## Other rules
 - A square of the grid is 40 m, a ramp rises 3 m in each square, and a crossing needs 6 m of headroom. Every bend is a right angle.
@@ -36,6 +36,8 @@
 - A bend only interrupts full throttle where the tires' limit holds the car's speed steady. The kart takes fast and sweeping bends flat out, so they count toward its run, and are green.
 - An export saves the design first, and replaces any earlier NAME.svg, unless that's the design's own file or a link. An open track can be exported, and its picture says that it's open. The picture names only the outermost sections.
 - A new file isn't created until the first change. If a save fails, or finds that something else has changed the file, a warning stays on the screen and the save is tried again.
+- While "Not saved" is showing, there's something to save, even if the edit has since been undone. So that window still writes a spare if its last save fails.
+- A file has changed if its bytes have. So a window that saved writes a spare at the end even if another window only carried on from its design.
 - A save fails as busy if another window is stuck halfway through its own. It waits 150 ms for that while editing, and 2.5 s at the end.
 - A spare's name is taken if anything is there, even a link that leads nowhere.
 - The signals that the program catches are SIGHUP, SIGINT, SIGQUIT and SIGTERM. After one, it has 5 s to finish, even if it was already making its last save.

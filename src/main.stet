@@ -69,17 +69,16 @@ fn run_on_screen(edit state: State) -> ui.Ending {
 // Returns false if the design's own file can't take it. It then goes to a spare, or failing that to
 // the terminal.
 fn keep_work(edit state: State) -> Bool {
-  claim if result { DesignFile.save never failed }
+  claim if result { DesignFile.save_last returned _ }
   claim if not result { DesignFile.save_spare returned _ or Console.print called }
   claim before DesignFile.save_spare(_, kept) {
-    DesignFile.save failed and kept == old state.app.editor.design.value
+    DesignFile.save_last failed and kept == old state.app.editor.design.value
   }
 
   claim before Console.print(_) { DesignFile.save_spare failed }
 
   design = state.app.editor.design
-  if not state.needs_saving() { return true }
-  state.file.save(design, wait_at_end) catch problem {
+  state.file.save_last(design, wait_at_end) catch problem {
     spare = state.file.save_spare(design.value) catch e {
       Console.print(design.to_json())
       Log.line("circuit: can't save the design, so it's printed above: {problem}")

@@ -1,4 +1,5 @@
 // Keeps a design in its file or else in a spare, and writes its picture.
+import file_details
 import io
 import json
 import ./design { Design }
@@ -20,6 +21,7 @@ pub type DesignFile {
   // What the file holds, unless something else has written it. A write that fails may still have
   // reached the disk, so there can be two.
   expected: List<Frozen<List<u8>>>,
+  has_saved: Bool = false,
   last_save_failed: Bool = false,
 }
 
@@ -53,7 +55,24 @@ pub fn DesignFile.save(edit self, take design: Frozen<Design>, wait: Duration = 
 
   @design = design
   @expected = [bytes]
+  @has_saved = true
   @last_save_failed = false
+}
+
+// The save at the end of the program, which also notices if an earlier one has since been lost.
+pub fn DesignFile.save_last(edit self, take design: Frozen<Design>, wait: Duration) {
+  if @needs_saving(design) or (@has_saved and not @is_as_left()) { @save(design, wait) }
+}
+
+// This only reads, since even a save that changes nothing needs a folder that it can write in.
+fn DesignFile.is_as_left(self) -> Bool {
+  // `io.read` would wait forever if a named pipe had taken the file's place.
+  file = file_details.open_regular_file(@path) catch io.Error { reason: :missing, .. } {
+    return false
+  }
+
+  found = file.read_all()
+  @expected.any(own => own.value == found)
 }
 
 // The NAME in NAME.unsaved.json, which is the file's name without its folders or a final .json.

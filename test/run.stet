@@ -91,6 +91,16 @@ fn close_with_unsaved_work() {
   edit_design("large.2.unsaved.json", [("", "no headroom in 44 squares"), ("", "formula car")])
 }
 
+// A named pipe blocks whoever reads it, and only a real disk has them.
+fn end_with_a_pipe_for_a_file() {
+  child = start_editing("piped.json", [("se", "Exported piped.svg")])
+  io.remove("work/piped.json")
+  file_details.make_pipe("work/piped.json", 0o600)
+  Net.close(terminal_of(child))
+  _ = exec.wait_for_end(child)
+  edit_design("piped.unsaved.json", [("", "straight 80 m")])
+}
+
 fn main() {
   track = "designs/track.json"
   io.make_folders("work/designs")
@@ -112,4 +122,5 @@ fn main() {
 
   edit_through_links()
   close_with_unsaved_work()
+  end_with_a_pipe_for_a_file()
 }
