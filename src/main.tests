@@ -124,3 +124,20 @@ test "an export is refused whatever name the design has for the picture's file" 
   expect main() == 0 and Stdout.out.contains("Not exported")
   expect DesignFile.open("track.svg").design.pieces() == [:straight(2)]
 }
+
+test "only a final .json is taken off a picture's name" {
+  run_as_written()
+  (name, picture) = each(
+    ("monza.v1", "monza.v1.svg"),
+    ("monza.v2", "monza.v2.svg"),
+    ("monza.v3.json", "monza.v3.svg"),
+    ("spa.JSON", "spa.svg"),
+    ("imola", "imola.svg"),
+    ("track.svg", "track.svg.svg"),
+  )
+  Env.arguments = [name]
+  Stdin.after(1s, "sle")
+  Stdin.after(2s, "q")
+  expect main() == 0 and Fs.files.has(picture) and Stdout.out.contains("Exported {picture}")
+  expect DesignFile.open("./{name}").design.pieces() == [:straight(2), :bend(:left, :medium)]
+}
