@@ -124,3 +124,30 @@ test "an editor saves exactly when the file is as it left it" (attempts: Attempt
     expect saved() == straight(in_file)
   }
 }
+
+table NamePart | spelling: Str {
+  word         | "Monza"
+  accented     | "é "
+  dot          | "."
+  version      | ".v1"
+  bare_json    | "json"
+  json         | ".json"
+  svg          | ".svg"
+}
+
+type NameParts = List<NamePart> where it.size <= 5
+
+test "a picture and a spare keep all of the design's NAME" (parts: NameParts) {
+  run_as_written()
+  name = parts.map(part => part.spelling).join("")
+  var endings: List<Text> = [".json", ".JSON", ".jSoN"]
+  if not name.ends_with(".json") and name is not "" | "." | ".." { endings.push("") }
+  for ending in endings {
+    file_name = name + ending
+    file = DesignFile.open("old.json/v1.2/{file_name}")
+    expect file.export(straight(1).value) == "{name}.svg"
+    expect file.save_spare(straight(1).value) == "{name}.unsaved.json"
+    expect Fs.files.keys().sorted() == ["{name}.svg", "{name}.unsaved.json"]
+    for written in Fs.files.keys() { io.remove("./{written}") }
+  }
+}
