@@ -1,7 +1,7 @@
 # Notes
 
 ## Open questions
-1. Should an export ask before it replaces a picture? Today it replaces one that was touched up by hand, or another design's: monza.v1 and monza.v2 both export to monza.svg. Rule 7 is taken to be about the design's file alone.
+1. Should an export ask before it replaces a picture? Today it replaces one that was touched up by hand. Rule 7 is taken to be about the design's file alone.
 2. Should braking in a bend share the tires' grip with cornering? Today it doesn't. After `s++++++++ll-s`, the touring car brakes at 11 m/s² while it corners at 13, which is 17 in all. Sharing would move such braking earlier.
 3. Should a ramp that runs exactly 6 m above another count as clear? Today a spiral that climbs 6 m a turn (`ul-l-sl-l-u`) is marked as too low. Clearing it means comparing heights point by point, and not square by square.
 

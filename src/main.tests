@@ -112,11 +112,10 @@ test "a picture never takes the place of a new design that's reached through a l
 test "an export is refused whatever name the design has for the picture's file" {
   run_as_written()
   Fs.ignores_case = true  // as on a Mac
-  file_details.make_symlink("track.svg", "track.link")
-  file_details.make_symlink("track.link", "track.chain")
+  file_details.make_symlink("track.svg", "track.json")
+  file_details.make_symlink("track.json", "track")
   file_details.make_symlink(".", "again")
-  name =
-    each("track.svg", "./track.svg", "track.SVG", "track.link", "track.chain", "again/track.svg")
+  name = each("track.json", "./track.json", "TRACK.JSON", "track", "again/track.json")
   Env.arguments = [name]
   if each(false, true) { io.save("track.svg", Design {}.to_json()) }
   Stdin.after(1s, "se")

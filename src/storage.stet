@@ -75,7 +75,7 @@ fn DesignFile.is_as_left(self) -> Bool {
   @expected.any(own => own.value == found)
 }
 
-// The NAME in NAME.unsaved.json, which is the file's name without its folders or a final .json.
+// The NAME of the picture and the spares: the file's name, without its folders or a final .json.
 fn DesignFile.name(self) -> Text {
   whole = @path.display()
   file_name = whole.trim_chars("/").split('/').last() else panic("a split has a part")
@@ -102,17 +102,16 @@ pub fn DesignFile.save_spare(self, design: Design) -> Text {
   }
 }
 
-// Writes NAME.svg in the working folder, for a design in NAME.json. Returns the picture's name.
+// Writes NAME.svg in the working folder. Returns the picture's name.
 pub fn DesignFile.export(self, design: Design) -> Text {
-  whole = @path.display()
-  (stem, _) = (whole.split('/').last() else panic("a split has a part")).cut_last('.')
-  picture: Path = "./{stem}.svg"
+  name = @name() + ".svg"
+  picture: Path = "./{name}"
 
-  // If the design has never been saved, only `is_within` can tell.
+  // `is_within` is for a design whose folder would have the picture's name, and isn't made yet.
   if io.is_same_file(picture, @path) or io.is_within(@path, picture) {
     fail Problem.would_replace_design
   }
 
   io.save(picture, export.svg(design))
-  "{stem}.svg"
+  name
 }

@@ -58,9 +58,28 @@ test "a save that fails doesn't stop the next, even of the design from before it
 
 test "a picture never replaces its design" {
   run_as_written()
-  var file = DesignFile.open("track.svg")
-  if each(true, false) { file.save(straight(1)) }
-  expect file.export(straight(1).value) fails Problem.would_replace_design
+  file_details.make_symlink("track.svg", "track.json")
+  var linked = DesignFile.open("track.json")
+  linked.save(straight(1))
+  for file in [linked, DesignFile.open("new.svg/new.json")] {
+    expect file.export(straight(1).value) fails Problem.would_replace_design
+  }
+}
+
+test "a picture replaces an earlier one, but not a link" {
+  run_as_written()
+  io.save("track.svg", "touched up")
+  file_details.make_symlink("track.svg", "linked.svg")
+  expect DesignFile.open("linked.json").export(straight(1).value) fails io.Error {
+    reason: :denied,
+    ..,
+  }
+
+  expect file_details.link_target("linked.svg") == "track.svg"
+  expect Fs.files["track.svg"] == "touched up"
+
+  expect DesignFile.open("track.json").export(straight(1).value) == "track.svg"
+  expect Fs.files["track.svg"] == export.svg(straight(1).value)
 }
 
 const sample: [u8] = embed "../samples/ridge.json"
