@@ -299,3 +299,40 @@ test "a window that only looked writes nothing and ends quietly" with scenarios 
     expect closing_text(window) == "" and disk_changes() == changes
   })
 }
+
+fn is_kept(window: HostProcess, design: Design) -> Bool {
+  design_in("t.json") == design
+    or (design_in("t.unsaved.json") == design and closing_text(window).contains("t.unsaved.json"))
+}
+
+test "the work is kept if a window ends in the middle of a save" with scenarios {
+  (ending, pause) = (each(Ending.all), each(350ms, 550ms))
+  with_one_straight(() => {
+    window = open("t.json")
+    set_disk_fault(:slow(200ms))
+    window.type_text("l")
+    wait(pause)
+    expect end(window, ending) == ending.usual_exit
+    expect design_in("t.json") == track([:straight(2), left]) and file_names() == ["t.json"]
+  })
+}
+
+test "the work is kept whichever one call to the disk fails at the end" with scenarios {
+  most_calls = 40
+  (is_deleted, calls_before_failure) = (each(false, true), each(0..=most_calls))
+  with_one_straight(() => {
+    window = open("t.json")
+    window.type_text("l")
+    if is_deleted {
+      wait(1s)
+      remove_file("t.json")
+    }
+
+    main_host().edit_disk((edit disk) => disk.failing_calls = [calls_before_failure])
+    exit_code = quit(window)
+    unused = main_host().edit_disk((edit disk) => replace(edit disk.failing_calls, []))
+    expect calls_before_failure < most_calls or not unused.is_empty()
+    expect is_kept(window, track([:straight(2), left]))
+    expect exit_code == if closing_text(window) == "" { 0 } else { 1 }
+  })
+}
