@@ -1,10 +1,5 @@
 # Notes
 
-## Open questions
-1. Should an export ask before it replaces a picture? Today it replaces one that was touched up by hand. Rule 7 is taken to be about the design's file alone.
-2. Should braking in a bend share the tires' grip with cornering? Today it doesn't. After `s++++++++ll-s`, the touring car brakes at 11 m/s² while it corners at 13, which is 17 in all. Sharing would move such braking earlier.
-3. Should a ramp that runs exactly 6 m above another count as clear? Today a spiral that climbs 6 m a turn (`ul-l-sl-l-u`) is marked as too low. Clearing it means comparing heights point by point, and not square by square.
-
 ## Rules that must always hold
 1. My circuit is called closed only when its end meets its start exactly, in position, heading and height, and an open one always names what is off.
 2. Every crossing without enough headroom is marked.
@@ -19,7 +14,7 @@
 
 ## Other rules
 - A square of the grid is 40 m, a ramp rises 3 m in each square, and a crossing needs 6 m of headroom. Every bend is a right angle.
-- A crossing is any grid square that the road's center line passes through twice. That errs on the side of marking: two wide bends that share a square are marked even if they don't touch, and a ramp fills its square from its foot to its top.
+- A crossing is any grid square that the road's center line passes through twice. That errs on the side of marking: two wide bends that share a square are marked even if they don't touch, and a ramp fills its square from its foot to its top. So a ramp exactly 6 m above another is marked.
 - On an open track, the car starts from rest, and stops where the road ends. A closed circuit gets a flying lap.
 - The track starts at height 0, heading east, and may go below that height.
 - The gap is measured on the ground, from the middle of the road's far end to the middle of the start line: the two ends of the map's dotted line. It can be an odd multiple of 20 m. It's given as east or west, north or south, height and then the turn, and a part that's zero is left out. The screen and the picture give the same gap.
@@ -34,7 +29,7 @@
 - The cars' figures are made up, and are in src/speed.stet. Slopes change braking and acceleration, and cornering doesn't reduce either.
 - A likely passing place is a braking zone that follows at least 200 m at full throttle and sheds at least 30% of the speed, going by the km/h that are shown. The stop at the end of an open track isn't one.
 - A bend only interrupts full throttle where the tires' limit holds the car's speed steady. The kart takes fast and sweeping bends flat out, so they count toward its run, and are green.
-- An export saves the design first, and replaces any earlier NAME.svg, unless that's the design's own file or a link. An open track can be exported, and its picture says that it's open. The picture names only the outermost sections.
+- An export saves the design first, and is refused if NAME.svg is the design's own file or a link. An open track can be exported, and its picture says that it's open. The picture names only the outermost sections.
 - A new file isn't created until the first change. If a save fails, or finds that something else has changed the file, a warning stays on the screen and the save is tried again.
 - While "Not saved" is showing, there's something to save, even if the edit has since been undone. So that window still writes a spare if its last save fails.
 - A file has changed if its bytes have. So a window that saved writes a spare at the end even if another window only carried on from its design.
