@@ -106,11 +106,12 @@ test "there's no spare if the last save goes through after others failed" with s
 }
 
 test "on a full disk the design is printed, and no spare is left" with scenarios {
+  ending = each(Ending.all)
   with_one_straight(() => {
     main_host().edit_disk((edit disk) => disk.free_bytes = 0)
     window = open("t.json")
     press(window, "l")
-    expect quit(window) == 1
+    expect end(window, ending) == ending.failed_exit
     expect closing_text(window).contains(track([:straight(2), left]).to_json().trim())
     expect file_names() == ["t.json"] and design_in("t.json") == track([:straight(2)])
   })
