@@ -34,5 +34,6 @@
 - While "Not saved" is showing, there's something to save, even if the edit has since been undone. So that window still writes a spare if its last save fails.
 - A file has changed if its bytes have. So a window that saved writes a spare at the end even if another window only carried on from its design.
 - A save fails as busy if another window is stuck halfway through its own. It waits 150 ms for that while editing, and 2.5 s at the end.
-- A spare's name is taken if anything is there, even a link that leads nowhere.
-- The signals that the program catches are SIGHUP, SIGINT, SIGQUIT and SIGTERM. After one, it has 5 s to finish, even if it was already making its last save.
+- A spare's name is taken if anything is there, even a link that leads nowhere. A NAME of over 200 bytes may be too long for a spare, and the design is then printed.
+- The signals that the program catches are SIGHUP, SIGINT, SIGQUIT and SIGTERM. After one, it has 5 s to finish, even if it was already making its last save. An export isn't interrupted, so one that outlasts that time, as it can on 30,000 pieces, leaves none for a spare.
+- A link in the working folder that leads out of it can't be opened as a design if the link's name ends in .svg or .unsaved.json.
