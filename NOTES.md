@@ -11,6 +11,8 @@
 8. The gap that I'm shown is the true distance from the end of my road to the start line, whichever way the road ends up heading.
 9. Keeping my work never overwrites anything else: not another window's save, and not an earlier spare.
 10. When the program ends after I've changed a design, that design is in its own file or in the spare that the message names, so long as either can be written.
+11. A fit that I'm offered really closes the circuit, and changes nothing but the lengths of straights and ramps that no lock covers.
+12. If any fit exists, I'm offered one.
 
 ## Other rules
 - A square of the grid is 40 m, a ramp rises 3 m in each square, and a crossing needs 6 m of headroom. Every bend is a right angle.
@@ -26,6 +28,11 @@
 - Folding is saved, but isn't a step to undo. Undoing an edit puts the folds back as they were before it. The undo history lasts until the program ends.
 - A closing run has at most 4 bends and 12 pieces, and is added at the end as a section. Up to 5 are offered, each with different bends: the fewest pieces first, and then the shortest. Runs that add a clash are offered, with a warning, only if the search finds no others.
 - A run is always offered if the road ends within 1 km of the start line each way, and within 100 m of its height. The search doesn't try every run: it puts ramps first or last, and makes only small detours, so a run that's built by hand may have fewer pieces, or avoid a clash.
+- A fit changes the lengths of one, two or three straights or ramps, even in folded sections. Only those that change as few pieces as any fit can are offered, even if they're all too low.
+- The best fit adds and takes off the fewest squares. In a tie, it's the one whose first changed piece comes earlier in the lap, then its second, then its third. For the same pieces, it's the one that leaves the first shorter, then the second.
+- Each set of pieces is offered once, with its best lengths. The best five are taken before headroom is looked at. Those whose circuit has a crossing without it, old or new, then go last.
+- A lock stays with its row through every edit, and a duplicate has the same locks. New rows start unlocked, even a section that's put around a locked row.
+- A section's lock covers what's in it at the time. Only the section's own row shows `*`, and `L` on a row inside changes only that row's lock. Dissolving a locked section locks each row that was directly in it.
 - The cars' figures are made up, and are in src/speed.stet. Slopes change braking and acceleration, and cornering doesn't reduce either.
 - A likely passing place is a braking zone that follows at least 200 m at full throttle and sheds at least 30% of the speed, going by the km/h that are shown. The stop at the end of an open track isn't one.
 - A bend only interrupts full throttle where the tires' limit holds the car's speed steady. The kart takes fast and sweeping bends flat out, so they count toward its run, and are green.
