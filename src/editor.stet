@@ -21,6 +21,7 @@ pub type Change =
   | rename(Text)
   | mirror
   | resize(Int)
+  | toggle_lock
 
 pub table Refusal | message: Str {
   empty           | "There's no track yet."
@@ -220,5 +221,6 @@ fn Version.apply(edit self, change: Change) {
       :piece(piece) = outline.rows[at].entry else fail Refusal.needs_piece
       outline.replace(at, :piece(piece.resized(sizes) else fail Refusal.no_such_size))
     }
+    :toggle_lock => outline.toggle_lock(at)
   }
 }

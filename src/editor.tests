@@ -74,6 +74,7 @@ const changes: List<Change> = [
   :mirror,
   :resize(1),
   :resize(-1),
+  :toggle_lock,
 ]
 
 fn act(edit editor: Editor, action: Action) {
@@ -116,8 +117,9 @@ test "every edit can be undone and redone" (actions: Actions) {
   expect editor.design.value == Design {}
 }
 
-// Adds a piece, begins a section that may be folded, or ends the latest section.
-type Line = piece(ShortPiece) | begin(Bool) | end
+// Adds a piece, begins a section that may be folded, ends the latest section, or presses L on the
+// latest row.
+type Line = piece(ShortPiece) | begin(Bool) | end | lock
 type Lines = List<Line> where it.size <= 20
 
 fn nested(lines: [Line]) -> Design {
@@ -125,6 +127,11 @@ fn nested(lines: [Line]) -> Design {
   for number, line in lines {
     if line is :end {
       depth = max(depth - 1, 0)
+      continue
+    }
+
+    if line is :lock {
+      if outline.rows.size > 0 { outline.toggle_lock(outline.rows.size - 1) }
       continue
     }
 

@@ -28,6 +28,7 @@ pub table Command | key: Char | title: Str {
   undo            | 'z'       | "undo"
   redo            | 'Z'       | "redo"
   close           | 'c'       | "offer runs that close it"
+  lock            | 'L'       | "lock or unlock against fits"
   car             | 'v'       | "try another car"
   export          | 'e'       | "export a picture"
   help            | '?'       | "show these keys"
@@ -81,6 +82,7 @@ fn run(edit app: App, command: Command) {
     :undo => app.editor.undo()
     :redo => app.editor.redo()
     :close => app.offer_to_close()
+    :lock => app.apply(:toggle_lock)
     :car => app.apply(:next_car)
     :export => app.ask_to_export()
     :help => app.dialog = :help

@@ -4,6 +4,7 @@ import sockets { FakeSignals }
 import system { FakeDisk, FakeEnv, FakeLog, FakeStdin, FakeStdout }
 import unix { FakeTerminal }
 import ./design { Design }
+import ./outline { Outline }
 import ./piece { Piece }
 
 with Env = FakeEnv { vars: Map(), arguments: ["track.json"] },
@@ -139,4 +140,25 @@ test "only a final .json is taken off a picture's name" {
   Stdin.after(2s, "q")
   expect main() == 0 and Fs.files.has(picture) and Stdout.out.contains("Exported {picture}")
   expect DesignFile.open("./{name}").design.pieces() == [:straight(2), :bend(:left, :medium)]
+}
+
+fn saved_locks(file: Path) -> List<Bool> {
+  DesignFile.open(file).design.outline.rows.map(row => row.is_locked)
+}
+
+test "an older design opens with nothing locked, and a lock is saved" {
+  run_as_written()
+  io.save("track.json", `{"outline":{"rows":[{"depth":0,"entry":{"piece":{"straight":1}}}]}}`)
+  expect saved_locks("track.json") == [false]
+  Stdin.after(1s, "Lsq")
+  expect main() == 0 and saved_locks("track.json") == [true, false]
+}
+
+test "a spare has the locks too" {
+  run_as_written()
+  var state = State { app: App.new(Design {}), file: DesignFile.open("track.json") }
+  state.app.apply(:add(Outline.section("A", [:straight(1)])))
+  state.app.apply(:toggle_lock)
+  io.save("track.json", "junk")
+  expect not keep_work(edit state) and saved_locks("track.unsaved.json") == [true, false]
 }

@@ -7,7 +7,9 @@ import ./piece { Piece }
 
 pub data Section { name: Text, is_folded: Bool = false }
 pub type Entry = piece(Piece) | section(Section)
-pub data Row { depth: Size, entry: Entry }
+
+// A lock keeps fits away from the row's whole block.
+pub data Row { depth: Size, entry: Entry, is_locked: Bool = false }
 
 pub type Outline { pub readonly rows: List<Row> = [] }
   where is_well_nested(rows), "a row is deeper than the section above it allows"
@@ -304,17 +306,24 @@ pub fn Outline.group(edit self, at: Size, name: Str) {
   claim nest_alike(old @rows, @rows, at)
 
   var rows = with_indent(@rows, at, @block_end(at), 1)
-  rows.insert(at, Row { depth: @rows[at].depth, entry: :section(Section { name }) })
+  heading = Row { depth: @rows[at].depth, entry: :section(Section { name }), is_locked: false }
+  rows.insert(at, heading)
   self = Outline.of_rows(rows)
 }
 
-// Removes a section's heading, and keeps what was inside.
+// Removes a section's heading, and keeps what was inside. Its lock passes to the rows that were
+// directly in it.
 pub fn Outline.ungroup(edit self, at: Size) {
   require @rows[at].entry is :section(_)
   claim entries(@rows) == entries(old @rows)[..at] + entries(old @rows)[at + 1..]
   claim nest_alike(@rows, old @rows, at)
 
-  var rows = with_indent(@rows, at + 1, @block_end(at), -1)
+  (heading, end) = (@rows[at], @block_end(at))
+  var rows = with_indent(@rows, at + 1, end, -1)
+  for edit row in rows[at + 1..end] {
+    if heading.is_locked and row.depth == heading.depth { row.is_locked = true }
+  }
+
   rows.remove(at)
   self = Outline.of_rows(rows)
 }
@@ -347,6 +356,12 @@ pub fn Outline.replace(edit self, at: Size, take entry: Entry) {
 
   var rows = copy @rows
   rows[at].entry = entry
+  self = Outline.of_rows(rows)
+}
+
+pub fn Outline.toggle_lock(edit self, at: Size) {
+  var rows = copy @rows
+  rows[at].is_locked = not rows[at].is_locked
   self = Outline.of_rows(rows)
 }
 

@@ -2,12 +2,12 @@ import ./pose { Pose, start }
 import ./samples { Sketch, built, left, right }
 
 // Reads a row from each word, with a dot for each level of depth. A number is a straight, < and >
-// are bends, and anything else is a section, which is folded if it ends in +.
+// are bends, and anything else is a section, which is folded if it ends in +. A final * locks it.
 fn parsed(text: Str) -> Outline {
   Outline {
     rows: text.words().map(word => {
-      name = word.trim_chars(".")
-      Row { depth: word.count("."), entry: parsed_entry(name) }
+      name = word.trim_chars(".").trim_suffix("*")
+      Row { depth: word.count("."), entry: parsed_entry(name), is_locked: word.ends_with("*") }
     }),
   }
 }
@@ -48,6 +48,14 @@ test "ungrouping undoes grouping" {
   expect outline == parsed("1 B .A ..2 3")
   outline.ungroup(1)
   expect outline == parsed("1 A .2 3")
+}
+
+test "dissolving a locked section locks just the rows that were directly in it" {
+  var outline = parsed("A .B* ..1 ..C ...2 ..3* .4 5")
+  outline.ungroup(1)
+  expect outline == parsed("A .1* .C* ..2 .3* .4 5")
+  outline.ungroup(0)
+  expect outline == parsed("1* C* .2 3* 4 5")
 }
 
 test "new rows go inside an open section, and after a folded one" {

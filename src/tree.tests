@@ -4,12 +4,18 @@ import ./editor { Change }
 import ./outline { Entry, Row, Section }
 import ./piece { Curve, Piece }
 
-pub data Node { entry: Entry, inside: List<Node> = [], is_selected: Bool = false }
+pub data Node {
+  entry: Entry,
+  inside: List<Node> = [],
+  is_selected: Bool = false,
+  is_locked: Bool = false,
+}
 
 pub fn from_rows(rows: [Row], selected: Int) -> List<Node> {
   var top = List<Node>()
   for at, row in rows {
-    add_last(edit top, row.depth, Node { entry: row.entry, is_selected: at == selected })
+    node = Node { entry: row.entry, is_selected: at == selected, is_locked: row.is_locked }
+    add_last(edit top, row.depth, node)
   }
 
   top
@@ -24,7 +30,7 @@ fn add_last(edit nodes: List<Node>, depth: Int, take node: Node) {
 pub fn to_rows(nodes: [Node], depth: Size = 0) -> List<(Row, Bool)> {
   var rows = List<(Row, Bool)>()
   for node in nodes {
-    rows.push((Row { depth, entry: node.entry }, node.is_selected))
+    rows.push((Row { depth, entry: node.entry, is_locked: node.is_locked }, node.is_selected))
     rows.append(to_rows(node.inside, depth + 1))
   }
 
@@ -85,8 +91,12 @@ fn apply_to(edit nodes: List<Node>, at: Size, change: Change) -> Bool {
       inside: List<Node> = [Node { ..node, is_selected: false }]
       nodes[at] = Node { entry: :section(Section { name }), inside, is_selected: true }
     }
-    (:ungroup, :section(_)) => nodes = nodes[..at] + node.inside + nodes[at + 1..]
+    (:ungroup, :section(_)) => {
+      freed = node.inside.map(it => Node { ..it, is_locked: it.is_locked or node.is_locked })
+      nodes = nodes[..at] + freed + nodes[at + 1..]
+    }
     (:rename(name), :section(section)) => nodes[at].entry = :section(Section { ..section, name })
+    (:toggle_lock, _) => nodes[at].is_locked = not node.is_locked
     (:mirror, _) => mirror(edit nodes[at])
     (:resize(sizes), :piece(part)) =>
       nodes[at].entry = :piece(resized(part, sizes) else return false)

@@ -134,6 +134,7 @@ fn sequence_row(editor: Editor, at: Size) {
   (first, end) = survey.steps_of(first_piece, end_piece)
   ui.row(gap: 1, () => {
     ui.label(row_title(row), style: Style { bold: row.entry is :section(_) }, width: :fill)
+    if row.is_locked { ui.label("*", style: Style { color: :cyan, bold: true }) }
     if survey.has_clash_in(first_piece, end_piece) { ui.label("X", style: alarm) }
     if survey.efforts[first..end].has(:brake) { ui.label("brake", style: Style { color: :red }) }
     ui.label(speed_change(survey, first, end), align: :right, width: :fixed(7))

@@ -199,3 +199,39 @@ test "the warning of a failed save stays while runs are compared" {
 test "no key hides the warning of a failed save" {
   expect unsaved_screen_after("{each(Command.all).key}").lines().has(not_saved)
 }
+
+// Returns the positions in the list of the rows that show a lock.
+fn marked_rows(screen: Str) -> List<Int> {
+  var marked = List<Int>()
+  for at, line in screen.lines()[1..13] {
+    if line.contains("*") { marked.push(at) }
+  }
+
+  marked
+}
+
+test "L locks or unlocks the selected row, as a step to undo" {
+  expect marked_rows(screen_after("slL")) == [1] and marked_rows(screen_after("hLf")) == [0]
+  expect screen_after("slLL") == screen_after("sl") and screen_after("slLz") == screen_after("sl")
+  expect screen_after("slLzZ") == screen_after("slL")
+  expect screen_after("L").contains("There's no track yet.")
+}
+
+test "a lock stays with its row, and stops no other key" {
+  expect rows_after("slL+mKys") == ["fast right", "fast right", "straight 80 m", "straight 80 m"]
+  expect marked_rows(screen_after("slL+mKys")) == [0, 1]
+  expect marked_rows(screen_after("hLn 2\rgOuter\r")) == [1]
+}
+
+test "a locked row shows * however long its name or deep its nesting" {
+  name = each("Long ", "鈴鹿").repeat(20)
+  screen = screen_after("lllllLg{name}\rL{"gA\r".repeat(each(0, 6))}")
+  expect marked_rows(screen).size == 2
+}
+
+test "the picture doesn't show locks" {
+  var design = Design { outline: Outline.section("Pit straight", [:straight(3)]) }
+  unlocked = export.svg(design)
+  design.outline.toggle_lock(each(0, 1))
+  expect export.svg(design) == unlocked
+}
