@@ -3,13 +3,16 @@
 // It's kept as it's shown, as rows with depths. A row's *block* is that row and all that's inside
 // it.
 import json { Json }
-import ./piece { Piece }
+import ./piece { Length, Piece }
 
 pub data Section { name: Text, is_folded: Bool = false }
 pub type Entry = piece(Piece) | section(Section)
 
 // A lock keeps fits away from the row's whole block.
 pub data Row { depth: Size, entry: Entry, is_locked: Bool = false }
+
+// A new length for the straight or the ramp in a row.
+pub data Resize { row: Size, length: Length }
 
 pub type Outline { pub readonly rows: List<Row> = [] }
   where is_well_nested(rows), "a row is deeper than the section above it allows"
@@ -363,6 +366,32 @@ pub fn Outline.toggle_lock(edit self, at: Size) {
   var rows = copy @rows
   rows[at].is_locked = not rows[at].is_locked
   self = Outline.of_rows(rows)
+}
+
+// Says of each row whether it, or any section around it, is locked.
+pub fn Outline.covered_by_locks(self) -> List<Bool> {
+  var covered = List<Bool>(), locked_until: Size = 0
+  for at, row in @rows {
+    if row.is_locked and at >= locked_until { locked_until = @block_end(at) }
+    covered.push(at < locked_until)
+  }
+
+  covered
+}
+
+// Only a straight or a ramp has one.
+pub fn Row.length(self) -> Length? {
+  if @entry is :piece(piece) { piece.length() } else { none }
+}
+
+pub fn resized(rows: [Row], resizes: [Resize]) -> List<Row> {
+  var changed = copy rows
+  for resize in resizes {
+    :piece(piece) = changed[resize.row].entry else panic("a section has no length")
+    changed[resize.row].entry = :piece(piece.with_length(resize.length))
+  }
+
+  changed
 }
 
 // Returns the positions of the rows that aren't inside a folded section.

@@ -40,6 +40,23 @@ pub fn Piece.label(self) -> Text {
   }
 }
 
+// A bend has none.
+pub fn Piece.length(self) -> Length? {
+  match self {
+    :straight(length) | :ramp(_, length) => length
+    :bend(_, _) => none
+  }
+}
+
+// A ramp keeps its slope, and a bend stays as it is.
+pub fn Piece.with_length(self, length: Length) -> Piece {
+  match self {
+    :straight(_) => :straight(length)
+    :ramp(slope, _) => :ramp(slope, length)
+    :bend(_, _) => self
+  }
+}
+
 pub fn Piece.mirrored(self) -> Piece {
   claim result == match self {
     :bend(:left, curve) => Piece.bend(:right, curve)
