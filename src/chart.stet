@@ -5,8 +5,8 @@ import ./survey { Survey }
 
 const eighths: [Str; 9] = [" ", "▁", "▂", "▃", "▄", "▅", "▆", "▇", "█"]
 
-// `selected` is a range of steps.
-pub fn draw(edit frame: Frame, survey: Survey, selected: (Size, Size)) {
+// `selected` has ranges of steps.
+pub fn draw(edit frame: Frame, survey: Survey, selected: [(Size, Size)]) {
   count = survey.steps.size
   if count == 0 { return }
   for column in 0..frame.columns {
@@ -16,7 +16,7 @@ pub fn draw(edit frame: Frame, survey: Survey, selected: (Size, Size)) {
     // A column that stands for several steps shows the slowest, and any braking.
     slowest = survey.squared_speeds[first..end].min() else panic("it has a step")
     effort = if survey.efforts[first..end].has(:brake) { :brake } else { survey.efforts[first] }
-    is_selected = max(first, selected.0) < min(end, selected.1)
+    is_selected = selected.any(range => max(first, range.0) < min(end, range.1))
     style = Style {
       color: map.effort_color(effort),
       background: if is_selected { map.selection_background } else { :usual },

@@ -36,7 +36,7 @@ pub fn show(edit app: App) {
 fn editing_screen(edit app: App) {
   panels(
     app.editor.survey,
-    app.editor.selected_pieces(),
+    [app.editor.selected_pieces()],
     "Sequence",
     () => sequence(edit app.editor),
   )
@@ -57,7 +57,7 @@ fn closing_screen(edit app: App) {
   some(:closing(closing)) = edit app.dialog else panic("the caller checked")
   panels(
     closing.preview,
-    closing.added_pieces(),
+    [closing.added_pieces()],
     "Runs that close it",
     () => offer_list(edit closing),
   )
@@ -67,9 +67,9 @@ fn closing_screen(edit app: App) {
   if ui.is_pressed(:escape) or ui.is_pressed(:char('q')) { app.dialog = none }
 }
 
-// Puts a list beside the map and above the chart, which both highlight a range of pieces.
-fn panels(take survey: Frozen<Survey>, pieces: (Size, Size), title: Str, list: fn()) {
-  steps = survey.steps_of(pieces.0, pieces.1)
+// Puts a list beside the map and above the chart, which both highlight ranges of pieces.
+fn panels(take survey: Frozen<Survey>, pieces: [(Size, Size)], title: Str, list: fn()) {
+  steps = pieces.map(((first, end)) => survey.steps_of(first, end))
   ui.row(height: :fill, () => {
     ui.panel(title, width: :fixed(list_width), list)
     ui.panel("Map", width: :fill, () => {
