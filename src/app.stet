@@ -3,9 +3,11 @@ import unicode
 import ./closing { Closing }
 import ./design { Design }
 import ./editor { Change, Editor, Refusal }
+import ./fitting { Fitting }
 import ./outline { Outline }
+import ./pose
 
-pub type Dialog = help | new_section | rename | closing(Closing)
+pub type Dialog = help | new_section | rename | closing(Closing) | fitting(Fitting)
 
 pub data App {
   editor: Editor,
@@ -54,6 +56,18 @@ pub fn App.offer_to_close(edit self) {
 pub fn App.accept_offer(edit self) {
   some(:closing(closing)) = @dialog.take() else panic("only the offers' panel accepts one")
   @apply(:append(Outline.section("Closing run", closing.offers[closing.selected].pieces)))
+}
+
+pub fn App.offer_to_fit(edit self) {
+  if @editor.survey.pieces.is_empty() { fail Refusal.empty }
+  if @editor.survey.is_closed { fail Refusal.already_closed }
+  if @editor.survey.end.heading != pose.start.heading { fail Refusal.wrong_heading }
+  @dialog = :fitting(Fitting.of(@editor.design) else fail Refusal.no_fit)
+}
+
+pub fn App.accept_fit(edit self) {
+  some(:fitting(fitting)) = @dialog.take() else panic("only the fits' panel accepts one")
+  @apply(:fit(fitting.offers[fitting.selected].resizes))
 }
 
 pub fn App.ask_to_export(edit self) {

@@ -1,6 +1,6 @@
 // A design while it's being edited, with its selection and its history. There are no ports here.
 import ./design { Design }
-import ./outline { Outline, Row, Section, copies, is_mirroring, same_but_for_folds }
+import ./outline { Outline, Resize, Row, Section, copies, is_mirroring, same_but_for_folds }
 import ./piece { Piece }
 import ./speed { Car }
 import ./survey { Survey }
@@ -22,6 +22,7 @@ pub type Change =
   | mirror
   | resize(Int)
   | toggle_lock
+  | fit(List<Resize>)
 
 pub table Refusal | message: Str {
   empty           | "There's no track yet."
@@ -33,6 +34,8 @@ pub table Refusal | message: Str {
   no_such_size    | "There's no such size of this piece."
   already_closed  | "The circuit is already closed."
   too_far         | "The start is too far away for a short run."
+  wrong_heading   | "Lengths can't fix the heading."
+  no_fit          | "No fit of up to three pieces closes it."
   nothing_to_undo | "There's nothing to undo."
   nothing_to_redo | "There's nothing to redo."
 }
@@ -76,15 +79,8 @@ pub fn Editor.select(edit self, row: Size) {
   @selected = row
 }
 
-// Returns the range of pieces in a row's block.
-pub fn Editor.pieces_of(self, row: Size) -> (Size, Size) {
-  rows = @design.outline.rows
-  first = rows[..row].count(each => each.entry is :piece(_))
-  (first, first + rows[row..@design.outline.block_end(row)].count(each => each.entry is :piece(_)))
-}
-
 pub fn Editor.selected_pieces(self) -> (Size, Size) {
-  if @design.outline.rows.is_empty() { (0, 0) } else { @pieces_of(@selected) }
+  if @design.outline.rows.is_empty() { (0, 0) } else { @design.outline.pieces_of(@selected) }
 }
 
 pub fn Editor.apply(edit self, change: Change) {
@@ -222,5 +218,6 @@ fn Version.apply(edit self, change: Change) {
       outline.replace(at, :piece(piece.resized(sizes) else fail Refusal.no_such_size))
     }
     :toggle_lock => outline.toggle_lock(at)
+    :fit(resizes) => outline.resize_all(resizes)
   }
 }

@@ -28,6 +28,7 @@ pub table Command | key: Char | title: Str {
   undo            | 'z'       | "undo"
   redo            | 'Z'       | "redo"
   close           | 'c'       | "offer runs that close it"
+  fit             | 'F'       | "offer lengths that close it"
   lock            | 'L'       | "lock or unlock against fits"
   car             | 'v'       | "try another car"
   export          | 'e'       | "export a picture"
@@ -82,6 +83,7 @@ fn run(edit app: App, command: Command) {
     :undo => app.editor.undo()
     :redo => app.editor.redo()
     :close => app.offer_to_close()
+    :fit => app.offer_to_fit()
     :lock => app.apply(:toggle_lock)
     :car => app.apply(:next_car)
     :export => app.ask_to_export()

@@ -35,6 +35,13 @@ test "looking without editing makes no file" {
   expect main() == 0 and not Fs.files.has("track.json")
 }
 
+test "nor does F or L in a new design" {
+  run_as_written()
+  Stdin.after(1s, each("F", "L"))
+  Stdin.after(2s, "q")
+  expect main() == 0 and not Fs.files.has("track.json")
+}
+
 test "Ctrl-C isn't a success, but the work is saved" {
   run_as_written()
   Stdin.after(1s, "s\x03")

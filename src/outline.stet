@@ -152,6 +152,12 @@ pub fn Outline.block_end(self, at: Size) -> Size {
   end
 }
 
+// Returns the range of pieces in a row's block.
+pub fn Outline.pieces_of(self, at: Size) -> (Size, Size) {
+  first = @rows[..at].count(row => row.entry is :piece(_))
+  (first, first + @rows[at..@block_end(at)].count(row => row.entry is :piece(_)))
+}
+
 pub fn Outline.parent(self, at: Size) -> Size? {
   require at < @rows.size
   claim match result {
@@ -392,6 +398,10 @@ pub fn resized(rows: [Row], resizes: [Resize]) -> List<Row> {
   }
 
   changed
+}
+
+pub fn Outline.resize_all(edit self, resizes: [Resize]) {
+  self = Outline.of_rows(resized(@rows, resizes))
 }
 
 // Returns the positions of the rows that aren't inside a folded section.

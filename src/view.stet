@@ -5,6 +5,7 @@ import ./app { App }
 import ./chart
 import ./closing { Closing }
 import ./editor { Editor }
+import ./fitting { Fitting }
 import ./keys { Command }
 import ./map
 import ./outline { Row }
@@ -23,10 +24,15 @@ pub fn show(edit app: App) {
     false
   })
 
-  if app.dialog is some(:closing(_)) { closing_screen(edit app) } else { editing_screen(edit app) }
+  match app.dialog {
+    some(:closing(_)) => closing_screen(edit app)
+    some(:fitting(_)) => fitting_screen(edit app)
+    else => editing_screen(edit app)
+  }
+
   if app.save_warning is some(warning) { ui.label(warning, style: alarm) }
   match app.dialog {
-    none | some(:closing(_)) => {}
+    none | some(:closing(_)) | some(:fitting(_)) => {}
     some(:help) => help_dialog(edit app)
     some(:new_section) => name_dialog(edit app, "Name the new section")
     some(:rename) => name_dialog(edit app, "Rename the section")
@@ -43,7 +49,7 @@ fn editing_screen(edit app: App) {
   status(app.editor.survey.value, "")
   if app.notice.is_empty() {
     ui.label(
-      "s l r u d add  +- size  JK move  m mirror  c close  e export  ? keys  q quit",
+      "slrud add  +- size  JK move  m mirror  c close  F fit  e export  ? keys  q quit",
       style: muted,
     )
   } else {
@@ -64,6 +70,20 @@ fn closing_screen(edit app: App) {
   status(closing.preview.value, "With this run: ")
   ui.label("↑↓ compare  Enter add this run  Esc cancel", style: muted)
   if ui.is_pressed(:enter) { app.accept_offer() }
+  if ui.is_pressed(:escape) or ui.is_pressed(:char('q')) { app.dialog = none }
+}
+
+fn fitting_screen(edit app: App) {
+  some(:fitting(fitting)) = edit app.dialog else panic("the caller checked")
+  panels(
+    fitting.preview,
+    fitting.changed_pieces(),
+    "Fits that close it",
+    () => fit_list(edit fitting),
+  )
+  status(fitting.preview.value, "With this fit: ")
+  ui.label("↑↓ compare  Enter apply this fit  Esc cancel", style: muted)
+  if ui.is_pressed(:enter) { app.accept_fit() }
   if ui.is_pressed(:escape) or ui.is_pressed(:char('q')) { app.dialog = none }
 }
 
@@ -105,6 +125,32 @@ fn offer_list(edit closing: Closing) {
   }))
 }
 
+// A bullet begins each fit.
+fn fit_list(edit fitting: Fitting) {
+  fitting.select(selectable("fits", fitting.offers.size, fitting.selected, at => {
+    fit = fitting.offers[at]
+    ui.row(() => {
+      ui.label("•")
+      ui.with_size(height: :fit, (columns, _) => {
+        for resize in fit.resizes {
+          (name, change) = fitting.describe(resize)
+          change_lines(name, change, columns)
+        }
+
+        if fit.has_clash { ui.label("X too low", style: alarm) }
+      })
+    })
+  }))
+}
+
+// A long name gets a line to itself, so that it never hides the lengths.
+fn change_lines(name: Str, change: Str, columns: Size) {
+  line = "{name}: {change}"
+  if tui.display_width(line) <= columns { return ui.label(line) }
+  ui.label("{name}:")
+  ui.label("  {change}")
+}
+
 fn sequence(edit editor: Editor) {
   visible = editor.design.outline.visible_rows()
   if visible.is_empty() {
@@ -130,7 +176,7 @@ fn selection_text(editor: Editor) -> Text {
 fn sequence_row(editor: Editor, at: Size) {
   row = editor.design.outline.rows[at]
   survey = editor.survey.value
-  (first_piece, end_piece) = editor.pieces_of(at)
+  (first_piece, end_piece) = editor.design.outline.pieces_of(at)
   (first, end) = survey.steps_of(first_piece, end_piece)
   ui.row(gap: 1, () => {
     ui.label(row_title(row), style: Style { bold: row.entry is :section(_) }, width: :fill)
