@@ -65,6 +65,23 @@ fn large_design() -> Text {
   `{"outline":{"rows":[` + rows + "]}}"
 }
 
+// Presses F on an oval of 1,000 pieces, whose way back ends with `odd_piece`.
+fn fit_within_a_second(odd_piece: Str, answer: Str) {
+  (straight, bends) = (`{"straight":2}`, List.filled(2, `{"bend":["left","medium"]}`))
+  pieces = List.filled(498, straight) + bends + List.filled(497, straight) + [odd_piece] + bends
+  rows = pieces.map(piece => `{"depth":0,"entry":{"piece":` + piece + "}}").join(",")
+  io.save("work/long.json", `{"outline":{"rows":[` + rows + "]}}")
+
+  child = start_editing("long.json", [])
+  var screen = tui.Pane.new(80, 24, 0)
+  pressed = Clock.monotonic()
+  terminal_of(child).add("F".bytes)
+  wait_for(terminal_of(child), edit screen, answer)
+  if Clock.monotonic() - pressed > 1s { panic("F took over a second to show {answer}") }
+  Net.close(terminal_of(child))
+  _ = exec.wait_for_end(child)
+}
+
 // The limits in package.stet decide which links are followed, and only the built program has them.
 fn edit_through_links() {
   io.make_folders("elsewhere")
@@ -119,6 +136,11 @@ fn main() {
     ("c", "With this run"),
     ("\re", "Exported track.svg"),
   ])
+
+  io.save("work/designs/track.json", large_design())
+  edit_design(track, [("+", "Open"), ("F", "Piece 1: straight 440→400 m"), ("\r", "\nClosed")])
+  fit_within_a_second(`{"straight":5}`, "Piece 5: straight 80→200 m")
+  fit_within_a_second(`{"ramp":["up",2]}`, "No fit of up to three pieces closes it.")
 
   edit_through_links()
   close_with_unsaved_work()
