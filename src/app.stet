@@ -3,8 +3,9 @@ import unicode
 import ./closing { Closing }
 import ./design { Design }
 import ./editor { Change, Editor, Refusal }
+import ./fitter
 import ./fitting { Fitting }
-import ./outline { Outline }
+import ./outline { Outline, Resize }
 import ./pose
 
 pub type Dialog = help | new_section | rename | closing(Closing) | fitting(Fitting)
@@ -59,6 +60,19 @@ pub fn App.accept_offer(edit self) {
 }
 
 pub fn App.offer_to_fit(edit self) {
+  // An open track is only refused if it has no fit.
+  spec rows = old @editor.design.outline.rows
+  claim every fit: List<Resize> {
+    if fitter.is_fit(rows, fit) { succeeds or @editor.survey.is_closed }
+  } by {
+    fitter.fit_needs_heading(rows, fit)
+  }
+
+  claim identical(@editor, old @editor)
+  claim if succeeds {
+    @dialog is some(:fitting(fitting)) and fitting.design == @editor.design
+  }
+
   if @editor.survey.pieces.is_empty() { fail Refusal.empty }
   if @editor.survey.is_closed { fail Refusal.already_closed }
   if @editor.survey.end.heading != pose.start.heading { fail Refusal.wrong_heading }

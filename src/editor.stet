@@ -1,6 +1,8 @@
 // A design while it's being edited, with its selection and its history. There are no ports here.
 import ./design { Design }
-import ./outline { Outline, Resize, Row, Section, copies, is_mirroring, same_but_for_folds }
+import ./outline {
+  Outline, Resize, Row, Section, copies, is_mirroring, same_but_for_folds, with_lengths,
+}
 import ./piece { Piece }
 import ./speed { Car }
 import ./survey { Survey }
@@ -101,6 +103,12 @@ pub fn Editor.apply(edit self, change: Change) {
 
   claim if succeeds and change is :mirror {
     is_mirroring(old @design.outline.rows, @design.outline.rows, old @selected)
+  }
+
+  claim if succeeds and change is :fit(resizes) {
+    @design.outline.rows == with_lengths(old @design.outline.rows, resizes)
+      and @design.car == old @design.car
+      and @selected == old @selected
   }
 
   var version = @version()

@@ -5,9 +5,14 @@
 // There are only 588 different shifts, however long the track is, and the search goes through
 // those.
 import ./crossing
-import ./outline { Outline, Resize, pieces_in, resized }
+import ./outline {
+  Outline, Resize, Row, is_covered, pieces_in, resized, same_but_for_length, with_length,
+  with_lengths,
+}
 import ./piece { Length, Piece, max_length }
-import ./pose { Pose }
+import ./pose { Place, Pose, road_end }
+
+part proofs/fitter
 
 const max_changes = 3
 const max_offers = 5
@@ -31,8 +36,68 @@ fn Shift.minus(self, other: Shift) -> Shift {
   Shift { x: @x - other.x, y: @y - other.y, level: @level - other.level }
 }
 
+type ByShift = Map<Shift, List<Resize>>
+
+spec fn track_of(rows: [Row]) -> [Piece] {
+  rows.filter_map(row => if row.entry is :piece(piece) { piece } else { none })
+}
+
+spec fn end_of(rows: [Row]) -> Place { road_end(track_of(rows)) }
+
+// It gives a different length to a straight or a ramp that no lock covers.
+spec fn is_allowed(rows: [Row], resize: Resize) -> Bool {
+  rows.get(resize.row)?.entry is some(:piece(:straight(own) | :ramp(_, own)))
+    and own != resize.length
+    and not is_covered(rows, resize.row)
+}
+
+spec fn are_in_lap_order(resizes: [Resize]) -> Bool {
+  every j in 0..resizes.size {
+    every i in 0..j { resizes[i].row < resizes[j].row }
+  }
+}
+
+pub spec fn is_fit(rows: [Row], resizes: [Resize]) -> Bool {
+  1 <= resizes.size <= 3
+    and are_in_lap_order(resizes)
+    and (every resize in resizes { is_allowed(rows, resize) })
+    and end_of(with_lengths(rows, resizes)) == road_end([])
+}
+
+// No fit closes an empty track, or one that ends heading the wrong way.
+pub proof fn fit_needs_heading(rows: [Row], fit: [Resize]) {
+  require is_fit(rows, fit)
+  claim track_of(rows).size > 0 and end_of(rows).heading == :east
+
+  slides_add(rows, fit)
+}
+
 // Returns the best of the fits that change the fewest pieces. Those with a clash come last.
 pub fn offers(outline: Outline) -> List<Fit> {
+  claim every offer in result { is_fit(outline.rows, offer.resizes) }
+
+  // Taking an offer never leaves the circuit open, or changes a locked row or more than a length.
+  claim every offer in result {
+    after = with_lengths(outline.rows, offer.resizes)
+    track_of(after).size > 0
+      and end_of(after) == road_end([])
+      and after.size == outline.rows.size
+      and every at, row in outline.rows {
+        if is_covered(outline.rows, at) {
+          after[at] == row
+        } else {
+          same_but_for_length(row, after[at])
+        }
+      }
+  }
+
+  // If there's any fit, there's an offer, and no offer changes more pieces than that fit does.
+  claim every fit: List<Resize> {
+    if is_fit(outline.rows, fit) {
+      result.size > 0 and every offer in result { offer.resizes.size <= fit.size }
+    }
+  }
+
   fits = best(outline, candidates(outline))
     .map(resizes => Fit { resizes, has_clash: has_clash(outline, resizes) })
   fits.sorted_by(fit => fit.has_clash)
@@ -45,6 +110,8 @@ fn has_clash(outline: Outline, resizes: [Resize]) -> Bool {
 
 // Picks the best few, each with a different set of pieces.
 fn best(outline: Outline, fits: [List<Resize>]) -> List<List<Resize>> {
+  claim result.is_empty() == fits.is_empty() and every fit in result { fits.has(fit) }
+
   var found = List<List<Resize>>()
   for fit in fits.sorted_by(each => rank(outline, each)) {
     if found.size == max_offers { break }
@@ -68,11 +135,39 @@ fn rank(outline: Outline, fit: [Resize]) -> (Int, List<Size>, List<Length>) {
 
 // Returns fits that change as few pieces as any can, in no order. The best five are among them.
 fn candidates(outline: Outline) -> List<List<Resize>> {
+  spec rows = outline.rows
+  claim every found in result { is_fit(rows, found) } by { slides_add(rows, found) }
+  claim every fit: List<Resize> {
+    if is_fit(rows, fit) {
+      result.size > 0 and every found in result { found.size <= fit.size }
+    }
+  }
+
   end = pose.start.after_all(pieces_in(outline.rows))
+  gap = Shift.between(end, pose.start)
+  prove end.place() == end_of(rows)
+  prove every fit: List<Resize> {
+    if is_fit(rows, fit) {
+      end.heading == :east and total_slide(rows, fit) == gap.offset()
+    }
+  } by {
+    slides_add(rows, fit)
+  }
+
   if end.heading != pose.start.heading { return [] }
   by_shift = resizes_by_shift(outline)
-  for count in 1..=max_changes {
-    found = combinations(by_shift, Shift.between(end, pose.start), count)
+  for count in 1..max_changes + 1 {
+    invariant every fit: List<Resize> {
+      if is_fit(rows, fit) { fit.size >= count }
+    }
+
+    found = combinations(by_shift, gap, count, proof_only(rows))
+    prove every fit: List<Resize> {
+      if is_fit(rows, fit) and fit.size == count { found.size > 0 }
+    } by {
+      is_in_reach(by_shift, rows, fit)
+    }
+
     if not found.is_empty() { return found }
   }
 
@@ -80,17 +175,20 @@ fn candidates(outline: Outline) -> List<List<Resize>> {
 }
 
 // Returns the first few resizes that make each shift, of those that no lock forbids.
-fn resizes_by_shift(outline: Outline) -> Map<Shift, List<Resize>> {
+fn resizes_by_shift(outline: Outline) -> ByShift {
+  spec rows = outline.rows
+  claim is_sound(result, rows) and is_filled_to(result, rows, rows.size, 1)
+
   var by_shift = Map<Shift, List<Resize>>(), joint = pose.start
-  is_covered = outline.covered_by_locks()
+  covered = outline.covered_by_locks()
   for at, row in outline.rows {
+    invariant joint.place() == end_of(rows[..at])
+    invariant is_sound(by_shift, rows) and is_filled_to(by_shift, rows, at, 1)
+
+    proof one_more_row(rows, at)
     :piece(piece) = row.entry else continue
-    if not is_covered[at] and piece.length() is some(own) {
-      for length in 1..=max_length {
-        if length == own { continue }
-        edit resizes = by_shift.get_or_insert(shift_of(joint, piece, length), [])
-        if resizes.size < pieces_per_shift { resizes.push(Resize { row: at, length }) }
-      }
+    if not covered[at] {
+      add_resizes(edit by_shift, at, piece, joint, proof_only(rows))
     }
 
     joint = joint.after(piece)
@@ -99,25 +197,97 @@ fn resizes_by_shift(outline: Outline) -> Map<Shift, List<Resize>> {
   by_shift
 }
 
-fn shift_of(joint: Pose, piece: Piece, length: Length) -> Shift {
-  Shift.between(joint.after(piece), joint.after(piece.with_length(length)))
+// Adds the resizes of the piece in row `at`, which begins at `joint`.
+fn add_resizes(
+  edit by_shift: ByShift,
+  at: Size,
+  piece: Piece,
+  joint: Pose,
+  rows: ProofOnly<List<Row>>,
+) {
+  proved require at < rows.size and rows[at].entry == :piece(piece) and not is_covered(rows, at)
+  proved require joint.heading == end_of(rows[..at]).heading
+  proved require is_sound(by_shift, rows) and is_filled_to(by_shift, rows, at, 1)
+  claim is_sound(by_shift, rows) and is_filled_to(by_shift, rows, at + 1, 1)
+
+  own = piece.length() else return
+  for length in 1..max_length + 1 {
+    invariant is_sound(by_shift, rows)
+    invariant is_filled_to(by_shift, rows, at, length)
+
+    if length == own { continue }
+    resize = Resize { row: at, length }
+    shift = Shift.between(joint.after(piece), joint.after(piece.with_length(length)))
+    prove is_allowed(rows, resize) and slide(rows, resize) == shift.offset()
+    prove every other: Resize {
+      if other.row == at and slide(rows, other) == shift.offset() { other == resize }
+    }
+
+    edit resizes = by_shift.get_or_insert(shift, [])
+    prove every other in resizes { other.row < at }
+    if resizes.size < pieces_per_shift { resizes.push(resize) }
+  }
 }
 
 // Returns every way to shift the end by `gap` with resizes of `count` pieces, each in lap order.
-fn combinations(by_shift: Map<Shift, List<Resize>>, gap: Shift, count: Int) -> List<List<Resize>> {
-  var found = List<List<Resize>>()
-  if count == 1 {
-    for only in by_shift.get(gap) else return [] { found.push([only]) }
-    return found
+fn combinations(
+  by_shift: ByShift,
+  gap: Shift,
+  count: Int,
+  rows: ProofOnly<List<Row>>,
+) -> List<List<Resize>> {
+  proved require count >= 1 and is_sound(by_shift, rows)
+  claim every fit in result { is_combination(by_shift, rows, gap.offset(), count, fit) }
+  claim every fit: List<Resize> {
+    if is_combination(by_shift, rows, gap.offset(), count, fit) { result.has(fit) }
   }
 
+  if count == 1 { return extended([[]], by_shift.get(gap) else return []) }
+
+  var found = List<List<Resize>>()
   for shift, resizes in by_shift {
-    for earlier in combinations(by_shift, gap.minus(shift), count - 1) {
-      for last in resizes {
-        if earlier.all(resize => resize.row < last.row) { found.push(earlier + [last]) }
+    invariant every fit in found { is_combination(by_shift, rows, gap.offset(), count, fit) }
+    invariant every fit: List<Resize> {
+      every done, _ in by_shift {
+        if not _rest.has(done)
+            and is_combination(by_shift, rows, gap.offset(), count, fit)
+            and slide(rows, fit[count - 1]) == done.offset() {
+          found.has(fit)
+        }
       }
     }
+
+    shorter = combinations(by_shift, gap.minus(shift), count - 1, rows)
+    longer = extended(shorter, resizes)
+    prove every fit: List<Resize> {
+      if is_combination(by_shift, rows, gap.offset(), count, fit)
+          and slide(rows, fit[count - 1]) == shift.offset() {
+        longer.has(fit)
+      }
+    } by {
+      prove is_combination(by_shift, rows, gap.minus(shift).offset(), count - 1, fit[..count - 1])
+      prove shorter.has(fit[..count - 1]) and resizes.has(fit[count - 1])
+    }
+
+    found.append(longer)
   }
 
   found
+}
+
+// Returns each way to follow one of the `shorter` lists with a resize of a later piece.
+fn extended(shorter: [List<Resize>], resizes: [Resize]) -> List<List<Resize>> {
+  claim every fit: List<Resize> {
+    result.has(fit)
+      == (fit.last() is some(last)
+        and resizes.has(last)
+        and shorter.has(fit[..fit.size - 1])
+        and every resize in fit[..fit.size - 1] { resize.row < last.row })
+  }
+
+  shorter.flat_map(
+    earlier => resizes
+      .filter(last => earlier.all(resize => resize.row < last.row))
+      .map(last => earlier + [last])
+  )
 }

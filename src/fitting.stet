@@ -1,19 +1,26 @@
 // Choosing among the fits that would close the circuit, with a preview of the selected one.
 import ./design { Design }
-import ./fitter { Fit }
+import ./fitter { Fit, is_fit }
 import ./outline { Resize, pieces_in, resized }
 import ./survey { Survey }
 
 pub type Fitting {
-  design: Frozen<Design>,
+  pub readonly design: Frozen<Design>,
   pub readonly offers: List<Fit>,
   pub readonly selected: Size,
   // The circuit that the selected fit makes.
   pub readonly preview: Frozen<Survey>,
 }
+  claim every offer in @offers { is_fit(@design.outline.rows, offer.resizes) }
+  claim @selected < @offers.size
 
 // Returns none if there's nothing to offer.
 pub fn Fitting.of(take design: Frozen<Design>) -> Fitting? {
+  claim match result {
+    some(fitting) => fitting.design == old design
+    none => every fit: List<Resize> { not is_fit(old design.outline.rows, fit) }
+  }
+
   offers = fitter.offers(design.outline)
   preview = preview_of(design.value, try offers.first())
   Fitting { design, offers, selected: 0, preview }

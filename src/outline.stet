@@ -374,10 +374,29 @@ pub fn Outline.toggle_lock(edit self, at: Size) {
   self = Outline.of_rows(rows)
 }
 
-// Says of each row whether it, or any section around it, is locked.
+// The row, or a section around it, is locked.
+pub spec fn is_covered(rows: [Row], at: Int) -> Bool {
+  any lock, row in rows { row.is_locked and (lock == at or is_inside(rows, at, lock)) }
+}
+
+// Says of each row whether a lock covers it.
 pub fn Outline.covered_by_locks(self) -> List<Bool> {
+  claim result.size == @rows.size
+    and every at in 0..@rows.size { result[at] == is_covered(@rows, at) }
+
   var covered = List<Bool>(), locked_until: Size = 0
   for at, row in @rows {
+    invariant covered.size == at and every k in 0..at { covered[k] == is_covered(@rows, k) }
+    invariant locked_until == 0 or any lock in 0..at {
+      @rows[lock].is_locked and is_block(@rows, lock, locked_until)
+    }
+
+    invariant every lock in 0..at {
+      every k in locked_until..@rows.size {
+        not (@rows[lock].is_locked and is_inside(@rows, k, lock))
+      }
+    }
+
     if row.is_locked and at >= locked_until { locked_until = @block_end(at) }
     covered.push(at < locked_until)
   }
@@ -390,9 +409,39 @@ pub fn Row.length(self) -> Length? {
   if @entry is :piece(piece) { piece.length() } else { none }
 }
 
+pub spec fn with_length(rows: [Row], resize: Resize) -> [Row] {
+  :piece(piece) = rows.get(resize.row)?.entry else return rows
+  row = Row { ..rows[resize.row], entry: :piece(piece.with_length(resize.length)) }
+  rows[..resize.row] + [row] + rows[resize.row + 1..]
+}
+
+pub spec fn with_lengths(rows: [Row], resizes: [Resize]) -> [Row] {
+  claim result.size == rows.size
+  claim every at, row in rows {
+    result[at] == row or any resize in resizes { resize.row == at }
+  }
+
+  claim every at, row in rows { same_but_for_length(row, result[at]) }
+
+  last = resizes.last() else return rows
+  with_length(with_lengths(rows, resizes[..resizes.size - 1]), last)
+}
+
+pub spec fn same_but_for_length(a: Row, b: Row) -> Bool {
+  a == Row { ..b, entry: a.entry } and match (a.entry, b.entry) {
+    (:piece(:straight(_)), :piece(:straight(_))) => true
+    (:piece(:ramp(before, _)), :piece(:ramp(after, _))) => before == after
+    else => a.entry == b.entry
+  }
+}
+
 pub fn resized(rows: [Row], resizes: [Resize]) -> List<Row> {
+  claim result == with_lengths(rows, resizes)
+
   var changed = copy rows
-  for resize in resizes {
+  for done, resize in resizes {
+    invariant changed == with_lengths(rows, resizes[..done])
+
     :piece(piece) = changed[resize.row].entry else panic("a section has no length")
     changed[resize.row].entry = :piece(piece.with_length(resize.length))
   }

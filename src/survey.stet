@@ -26,6 +26,7 @@ pub type Survey {
   pub readonly southwest: Point,
   pub readonly northeast: Point,
 }
+  claim @end.place() == pose.road_end(@pieces)
   claim @is_closed == pose.is_closed(@pieces)
   claim @tiles == crossing.tiles(pose.start, @pieces)
   claim crossing.follow_road(@tiles, @pieces)
