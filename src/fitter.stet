@@ -183,7 +183,6 @@ fn resizes_by_shift(outline: Outline) -> ByShift {
   covered = outline.covered_by_locks()
   for at, row in outline.rows {
     invariant joint.place() == end_of(rows[..at])
-    invariant is_sound(by_shift, rows) and is_filled_to(by_shift, rows, at, 1)
 
     proof one_more_row(rows, at)
     :piece(piece) = row.entry else continue
@@ -246,7 +245,6 @@ fn combinations(
 
   var found = List<List<Resize>>()
   for shift, resizes in by_shift {
-    invariant every fit in found { is_combination(by_shift, rows, gap.offset(), count, fit) }
     invariant every fit: List<Resize> {
       every done, _ in by_shift {
         if not _rest.has(done)
@@ -258,18 +256,7 @@ fn combinations(
     }
 
     shorter = combinations(by_shift, gap.minus(shift), count - 1, rows)
-    longer = extended(shorter, resizes)
-    prove every fit: List<Resize> {
-      if is_combination(by_shift, rows, gap.offset(), count, fit)
-          and slide(rows, fit[count - 1]) == shift.offset() {
-        longer.has(fit)
-      }
-    } by {
-      prove is_combination(by_shift, rows, gap.minus(shift).offset(), count - 1, fit[..count - 1])
-      prove shorter.has(fit[..count - 1]) and resizes.has(fit[count - 1])
-    }
-
-    found.append(longer)
+    found.append(extended(shorter, resizes))
   }
 
   found

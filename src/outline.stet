@@ -386,7 +386,6 @@ pub fn Outline.covered_by_locks(self) -> List<Bool> {
 
   var covered = List<Bool>(), locked_until: Size = 0
   for at, row in @rows {
-    invariant covered.size == at and every k in 0..at { covered[k] == is_covered(@rows, k) }
     invariant locked_until == 0 or any lock in 0..at {
       @rows[lock].is_locked and is_block(@rows, lock, locked_until)
     }

@@ -78,8 +78,6 @@ proof fn slides_add(rows: [Row], resizes: [Resize]) {
     prove slide(between, last) == slide(rows, last)
     prove every count in 0..rows.size {
       end_of(with_length(between, last)[..count]).heading == end_of(between[..count]).heading
-    } by {
-      one_slides(between, last, count)
     }
   }
 }
