@@ -31,6 +31,7 @@
 - A fit changes the lengths of one, two or three straights or ramps, even in folded sections. Only those that change as few pieces as any fit can are offered, even if they're all too low.
 - The best fit adds and takes off the fewest squares. In a tie, it's the one whose first changed piece comes earlier in the lap, then its second, then its third. For the same pieces, it's the one that leaves the first shorter, then the second.
 - Each set of pieces is offered once, with its best lengths. The best five are taken before headroom is looked at. Those whose circuit has a crossing without it, old or new, then go last.
+- An offer writes lengths as the rows do, with no comma, as in "straight 80→2000 m". A name that leaves no room for the lengths gets a line to itself, and is cut short if it's wider than the list.
 - A lock stays with its row through every edit, and a duplicate has the same locks. New rows start unlocked, even a section that's put around a locked row.
 - A section's lock covers what's in it at the time. Only the section's own row shows `*`, and `L` on a row inside changes only that row's lock. Dissolving a locked section locks each row that was directly in it.
 - The cars' figures are made up, and are in src/speed.stet. Slopes change braking and acceleration, and cornering doesn't reduce either.
