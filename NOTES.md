@@ -1,5 +1,8 @@
 # Notes
 
+## Open questions
+- Is it right that a rolling start can cross the line below racing pace? From that pace, the car can't always slow in time for an early bend, or stop on a short road. Rules 3 and 4 win, so it has then braked before the line: the touring car shows 58→58 if the first piece is a tight bend, and 151→0 on a lone straight of 80 m.
+
 ## Rules that must always hold
 1. My circuit is called closed only when its end meets its start exactly, in position, heading and height, and an open one always names what is off.
 2. Every crossing without enough headroom is marked.
@@ -13,11 +16,16 @@
 10. When the program ends after I've changed a design, that design is in its own file or in the spare that the message names, so long as either can be written.
 11. A fit that I'm offered really closes the circuit, and changes nothing but the lengths of straights and ramps that no lock covers.
 12. If any fit exists, I'm offered one.
+13. A closed circuit's lap is the same whichever start is chosen.
+14. A standing start gives the answers that I got before there was a choice of start.
 
 ## Other rules
 - A square of the grid is 40 m, a ramp rises 3 m in each square, and a crossing needs 6 m of headroom. Every bend is a right angle.
 - A crossing is any grid square that the road's center line passes through twice. That errs on the side of marking: two wide bends that share a square are marked even if they don't touch, and a ramp fills its square from its foot to its top. So a ramp exactly 6 m above another is marked.
-- On an open track, the car starts from rest, and stops where the road ends. A closed circuit gets a flying lap.
+- On an open track, the car stops where the road ends. A standing start is from rest. A rolling start crosses the line at racing pace, or as near to it as the road ahead allows. A closed circuit gets a flying lap.
+- Nothing before an open track's start line counts. Braking that's under way there is a zone that begins at the line, with no run before it, so it's never a passing place.
+- A design with no pieces isn't an open track, so its chart doesn't say "rolling start". The status line never does.
+- Like `v`, `R` does nothing while runs or fits are being compared.
 - The track starts at height 0, heading east, and may go below that height.
 - The gap is measured on the ground, from the middle of the road's far end to the middle of the start line: the two ends of the map's dotted line. It can be an odd multiple of 20 m. It's given as east or west, north or south, height and then the turn, and a part that's zero is left out. The screen and the picture give the same gap.
 - A straight or a ramp is 1 to 50 squares long. Bends have a radius of 20 m (tight), 60 m (medium), 100 m (fast) or 140 m (sweeping).
