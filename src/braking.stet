@@ -6,8 +6,8 @@ import ./speed { Car, Step, km_per_hour, next, previous }
 // `throttle`, even once it's at top speed.
 pub type Effort = throttle | hold | brake
 
-// An unbroken run of braking steps, which may cross the start line. It begins at step `first`.
-// `run_up_meters` is how far the car was at full throttle just before.
+// An unbroken run of braking steps, which may cross a circuit's start line. It begins at step
+// `first`. `run_up_meters` is how far the car was at full throttle just before.
 pub data Zone {
   first: Size,
   meters: Int,
@@ -36,29 +36,30 @@ pub fn Zone.label(self) -> Text {
 pub fn efforts(car: Car, steps: [Step], squared: [Int]) -> List<Effort> {
   claim result.size == steps.size
   claim every i in 0..steps.size {
-    (result[i] == :brake) == (squared[if i == steps.size - 1 { 0 } else { i + 1 }] < squared[i])
+    (result[i] == :brake) == (squared[if i == squared.size - 1 { 0 } else { i + 1 }] < squared[i])
   }
 
   // The driver only eases off where the tires couldn't hold any more speed.
   claim every i in 0..steps.size {
     (result[i] == :hold)
-      == (squared[next(i, steps.size)] == squared[i]
+      == (squared[next(i, squared.size)] == squared[i]
         and not speed.holds_the_road(car, steps[i], squared[i] + 1))
   }
 
   List.filled_by(steps.size, at => {
-    change = squared[next(at, steps.size)] - squared[at]
+    change = squared[next(at, squared.size)] - squared[at]
     if change < 0 { return Effort.brake }
     if change == 0 and car.is_at_grip_limit(steps[at], squared[at]) { :hold } else { :throttle }
   })
 }
 
-// Returns the zones in the order that they begin.
+// Returns the zones in the order that they begin. An open road's last joint has no step, and so no
+// effort, which keeps a zone or its run from joining the road's two ends.
 pub fn zones(car: Car, steps: [Step], squared: [Int]) -> List<Zone> {
   effort = efforts(car, steps, squared)
   var found = List<Zone>()
   for at in 0..steps.size {
-    if effort[at] == :brake and effort[previous(at, steps.size)] != :brake {
+    if effort[at] == :brake and effort.get(previous(at, squared.size)) != :brake {
       found.push(zone_from(at, steps, squared, effort))
     }
   }
@@ -66,18 +67,18 @@ pub fn zones(car: Car, steps: [Step], squared: [Int]) -> List<Zone> {
   found
 }
 
-// Both loops end, since the step at `first` is a braking step and the one before it isn't.
+// Both loops end, since the step at `first` is a braking step and doesn't follow another.
 fn zone_from(first: Size, steps: [Step], squared: [Int], effort: [Effort]) -> Zone {
   var end: Int = first, length = 0
-  while effort[end] == :brake {
+  while effort.get(end) == :brake {
     length += steps[end].length()
-    end = next(end, steps.size)
+    end = next(end, squared.size)
   }
 
-  var before = previous(first, steps.size), run_up = 0
-  while effort[before] == :throttle {
+  var before = previous(first, squared.size), run_up = 0
+  while effort.get(before) == :throttle {
     run_up += steps[before].length()
-    before = previous(before, steps.size)
+    before = previous(before, squared.size)
   }
 
   Zone {

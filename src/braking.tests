@@ -105,22 +105,27 @@ test "a run of just 200 m is enough, and one step less isn't" {
 // A braking zone, as the model finds it.
 data Stop { first: Int, meters: F64, run_up: F64, entry: Int, exit: Int }
 
-// Drives the lap three times, and notes the stops that begin in the second.
-fn stops(car: Car, pieces: [Piece], squared: [Int]) -> List<Stop> {
+// Drives the lap three times, and notes the stops that begin in the second. On an open road, each
+// time begins afresh.
+fn stops(car: Car, pieces: [Piece], is_closed: Bool, squared: [Int]) -> List<Stop> {
   road = physics.stretches(pieces)
   var found = List<Stop>(), stop: Stop? = none, run_up = 0.0
   for driven in 0..3 * road.size {
     at = driven % road.size
-    (entry, exit) = (squared[at], squared[(at + 1) % road.size])
+    (entry, exit) = (squared[at], squared[if is_closed { (at + 1) % road.size } else { at + 1 }])
+    is_afresh = at == 0 and not is_closed
+    if is_afresh { run_up = 0.0 }
+    if (is_afresh or exit >= entry)
+        and stop.take() is some(ended)
+        and ended.first / road.size == 1 {
+      found.push(Stop { ..ended, first: ended.first - road.size })
+    }
+
     if exit < entry {
       begun = stop else Stop { first: driven, meters: 0.0, run_up, entry, exit }
       stop = Stop { ..begun, meters: begun.meters + road[at].meters, exit }
       run_up = 0.0
       continue
-    }
-
-    if stop.take() is some(ended) and ended.first / road.size == 1 {
-      found.push(Stop { ..ended, first: ended.first - road.size })
     }
 
     is_held = F64(entry) >= physics.figures(car).grip * road[at].radius * 10_000.0
@@ -136,7 +141,7 @@ fn is_rounded_down(shown: Int, meters: F64) -> Bool { 0.999 * meters - 1.0 < F64
 fn expect_model_zones(car: Car, pieces: [Piece], is_closed: Bool) {
   road = speed.steps(pieces)
   squared = speed.estimate(car, road, is_closed)
-  (found, expected) = (zones(car, road, squared), stops(car, pieces, squared))
+  (found, expected) = (zones(car, road, squared), stops(car, pieces, is_closed, squared))
   expect found.map(zone => Int(zone.first)) == expected.map(stop => stop.first)
   for at, stop in expected {
     zone = found[at]

@@ -33,16 +33,20 @@ fn arc(radius: F64, count: Size) -> List<Stretch> {
   List.filled(count, Stretch { meters: radius * pi / 2.0 / F64(count), radius })
 }
 
-// Returns the m/s at the start of each stretch. It begins with top speed everywhere, and keeps
-// lowering any speed that breaks a rule.
+// Returns the m/s at the start of each stretch, and at the end of an open road. It begins with top
+// speed everywhere, and keeps lowering any speed that breaks a rule.
 pub fn lap(car: Car, road: [Stretch], is_closed: Bool) -> List<F64> {
   Figures { top_speed, grip, brakes, traction } = figures(car)
   var speeds = List.filled(road.size, top_speed)
-  if not is_closed and road.size > 0 { speeds[0] = 0.0 }
+  if not is_closed and road.size > 0 {
+    speeds[0] = 0.0
+    speeds.push(0.0)
+  }
+
   loop {
     before = copy speeds
     for i, stretch in road {
-      j = (i + 1) % road.size
+      j = (i + 1) % speeds.size
       pull =
         (traction * stretch.meters - 9.81 * stretch.rise) * (1.0 - (speeds[i] / top_speed).powi(2))
       flat_out = (speeds[i].powi(2) + 2.0 * pull).sqrt()
@@ -51,7 +55,7 @@ pub fn lap(car: Car, road: [Stretch], is_closed: Bool) -> List<F64> {
 
     for i, stretch in reverse road {
       work = brakes * stretch.meters + 9.81 * stretch.rise
-      stoppable = (speeds[(i + 1) % road.size].powi(2) + 2.0 * work).sqrt()
+      stoppable = (speeds[(i + 1) % speeds.size].powi(2) + 2.0 * work).sqrt()
       speeds[i] = min(min(speeds[i], stoppable), (grip * stretch.radius).sqrt())
     }
 

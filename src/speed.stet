@@ -3,6 +3,9 @@
 // Lengths are in centimeters. Speeds are squared, in (cm/s)², because steady braking takes the same
 // amount off that in each centimeter. So the rules are exact in whole numbers, and what holds at
 // both ends of a step holds all along it.
+//
+// There's a speed for each joint, and a step leads from the joint with its number to the next one.
+// A circuit's last step leads back to the first joint. An open road has one more, where it ends.
 import ./piece { Curve, Piece }
 
 part proofs/speed
@@ -113,7 +116,7 @@ fn Car.accelerated(self, step: Step, squared: Int) -> Int {
   squared + pull * (top - squared) / top
 }
 
-// The position after `at`, on a lap of `count` steps.
+// The joint after `at`, on a road that has `count` of them.
 pub fn next(at: Int, count: Int) -> Int {
   if at + 1 == count { 0 } else { at + 1 }
 }
@@ -143,10 +146,14 @@ pub spec fn can_brake(car: Car, step: Step, entry: Int, exit: Int) -> Bool {
   }
 }
 
-// Each step is driven safely, and the last one leads into the first.
-pub spec fn is_drivable(car: Car, steps: [Step], squared: [Int]) -> Bool {
-  squared.size == steps.size and every i in 0..steps.size {
-    exit = if i == steps.size - 1 { squared[0] } else { squared[i + 1] }
+spec fn joint_count(steps: [Step], is_closed: Bool) -> Int {
+  if is_closed or steps.is_empty() { steps.size } else { steps.size + 1 }
+}
+
+// Each step is driven safely, and on a circuit the last one leads into the first.
+pub spec fn is_drivable(car: Car, steps: [Step], is_closed: Bool, squared: [Int]) -> Bool {
+  squared.size == joint_count(steps, is_closed) and every i in 0..steps.size {
+    exit = if is_closed and i == steps.size - 1 { squared[0] } else { squared[i + 1] }
     holds_the_road(car, steps[i], squared[i])
       and holds_the_road(car, steps[i], exit)
       and can_brake(car, steps[i], squared[i], exit)
@@ -169,10 +176,10 @@ spec fn can_accelerate(car: Car, step: Step, entry: Int, exit: Int) -> Bool {
 
 // The car could really drive these speeds: they ask too much of neither tires, brakes nor engine.
 pub spec fn is_possible(car: Car, steps: [Step], is_closed: Bool, squared: [Int]) -> Bool {
-  is_drivable(car, steps, squared)
-    and (is_closed or steps.is_empty() or squared[0] == 0)
+  is_drivable(car, steps, is_closed, squared)
+    and (is_closed or steps.is_empty() or (squared[0] == 0 and squared[steps.size] == 0))
     and every i in 0..steps.size {
-      exit = if i == steps.size - 1 { squared[0] } else { squared[i + 1] }
+      exit = if is_closed and i == steps.size - 1 { squared[0] } else { squared[i + 1] }
       0 <= squared[i] <= car.top_speed * car.top_speed
         and can_accelerate(car, steps[i], squared[i], exit)
     }
@@ -180,17 +187,17 @@ pub spec fn is_possible(car: Car, steps: [Step], is_closed: Bool, squared: [Int]
 
 // No possible lap is faster than these speeds at any point.
 pub spec fn is_unbeaten(car: Car, steps: [Step], is_closed: Bool, squared: [Int]) -> Bool {
-  squared.size == steps.size and every rival: List<Int> {
+  squared.size == joint_count(steps, is_closed) and every rival: List<Int> {
     if is_possible(car, steps, is_closed, rival) {
-      every i in 0..steps.size { rival[i] <= squared[i] }
+      every i in 0..squared.size { rival[i] <= squared[i] }
     }
   }
 }
 
-// Returns the squared speed at the start of each step. An open track is treated as a lap with a
-// stop at the line, so the car starts from rest and stops where the road ends.
+// Returns the squared speed at each joint. On an open track, the car starts from rest and stops
+// where the road ends.
 pub fn estimate(car: Car, steps: [Step], is_closed: Bool) -> List<Int> {
-  claim is_drivable(car, steps, result)
+  claim is_drivable(car, steps, is_closed, result)
 
   // It's the fastest lap that the car could drive.
   claim is_possible(car, steps, is_closed, result)
@@ -201,39 +208,58 @@ pub fn estimate(car: Car, steps: [Step], is_closed: Bool) -> List<Int> {
     every squared in result { squared >= car.grip * 2000 }
   }
 
-  claim if not is_closed and steps.size > 0 { result[0] == 0 }
+  claim if not is_closed and steps.size > 0 { result[0] == 0 and result[steps.size] == 0 }
 
   var squared = joint_limits(car, steps)
   if steps.is_empty() { return squared }
-  if not is_closed { squared[0] = 0 }
+  if not is_closed {
+    squared[0] = 0
+    squared.push(0)
+  }
+
   prove is_unbeaten(car, steps, is_closed, squared)
 
-  // Nothing can lower the speed at the slowest joint, so one lap each way from there settles all
-  // the others, wherever the start line is.
-  slowest = squared.find_min_by(limit => limit) else panic("there's a step")
-  limit_by_throttle(car, steps, slowest, edit squared)
-  limit_by_brakes(car, steps, slowest, edit squared)
+  // Nothing can lower the speed at a circuit's slowest joint, so one lap each way from there
+  // settles all the others, wherever the start line is. An open road is settled from end to end.
+  first = if is_closed {
+    squared.find_min_by(limit => limit) else panic("there's a step")
+  } else {
+    0
+  }
+
+  limit_by_throttle(car, steps, first, edit squared)
+  limit_by_brakes(car, steps, first, edit squared)
   squared
 }
 
+// The limits as they'd be on a circuit.
 fn joint_limits(car: Car, steps: [Step]) -> List<Int> {
-  claim every is_closed: Bool { is_unbeaten(car, steps, is_closed, result) }
+  claim is_unbeaten(car, steps, true, result)
 
   List.filled_by(steps.size, at => {
     min(car.limit(steps[previous(at, steps.size)]), car.limit(steps[at]))
   })
 }
 
-fn limit_by_throttle(car: Car, steps: [Step], slowest: Size, edit squared: List<Int>) {
-  proved require slowest < squared.size == steps.size
-  proved require every each in squared {
-    0 <= squared[slowest] <= each <= car.top_speed * car.top_speed
-  }
+// A pass over the steps counts from a circuit's slowest joint, or from an open road's start line.
+spec fn can_settle_from(steps: [Step], first: Size, squared: [Int]) -> Bool {
+  first < steps.size
+    and if squared.size == steps.size {
+      every each in squared { squared[first] <= each }
+    } else {
+      squared.size == steps.size + 1 and first == 0
+    }
+}
 
-  claim squared.size == steps.size
-  claim every i in 0..steps.size { (old squared)[slowest] <= squared[i] <= (old squared)[i] }
+fn limit_by_throttle(car: Car, steps: [Step], first: Size, edit squared: List<Int>) {
+  proved require can_settle_from(steps, first, squared)
+  proved require every each in squared { 0 <= each <= car.top_speed * car.top_speed }
+
+  spec floor = if (old squared).size == steps.size { (old squared)[first] } else { 0 }
+  claim squared.size == (old squared).size
+  claim every i in 0..squared.size { floor <= squared[i] <= (old squared)[i] }
   claim every i in 0..steps.size {
-    can_accelerate(car, steps[i], squared[i], squared[next(i, steps.size)])
+    can_accelerate(car, steps[i], squared[i], squared[next(i, squared.size)])
   }
 
   claim every is_closed: Bool {
@@ -242,19 +268,12 @@ fn limit_by_throttle(car: Car, steps: [Step], slowest: Size, edit squared: List<
     }
   }
 
-  var at: Int = slowest
-  for offset in 0..steps.size {
-    invariant at
-      == if slowest + offset < steps.size {
-        slowest + offset
-      } else {
-        slowest + offset - steps.size
-      }
-
-    invariant every i in 0..steps.size { (old squared)[slowest] <= squared[i] <= (old squared)[i] }
-    invariant every i in 0..steps.size {
-      if (if i < slowest { i + steps.size } else { i }) < slowest + offset {
-        can_accelerate(car, steps[i], squared[i], squared[next(i, steps.size)])
+  count = steps.size
+  for offset in 0..count {
+    invariant every i in 0..squared.size { floor <= squared[i] <= (old squared)[i] }
+    invariant every i in 0..count {
+      if (if i < first { i + count } else { i }) < first + offset {
+        can_accelerate(car, steps[i], squared[i], squared[next(i, squared.size)])
       }
     }
 
@@ -264,27 +283,26 @@ fn limit_by_throttle(car: Car, steps: [Step], slowest: Size, edit squared: List<
       }
     }
 
-    ahead = next(at, steps.size)
+    at = if first + offset < count { first + offset } else { first + offset - count }
+    ahead = next(at, squared.size)
     squared[ahead] = min(squared[ahead], car.accelerated(steps[at], squared[at]))
-    at = ahead
   }
 }
 
-fn limit_by_brakes(car: Car, steps: [Step], slowest: Size, edit squared: List<Int>) {
-  proved require slowest < squared.size == steps.size
-  proved require every each in squared {
-    0 <= squared[slowest] <= each <= car.top_speed * car.top_speed
+fn limit_by_brakes(car: Car, steps: [Step], first: Size, edit squared: List<Int>) {
+  proved require can_settle_from(steps, first, squared)
+  proved require every each in squared { 0 <= each <= car.top_speed * car.top_speed }
+
+  spec floor = if (old squared).size == steps.size { (old squared)[first] } else { 0 }
+  claim squared.size == (old squared).size
+  claim every i in 0..squared.size { floor <= squared[i] <= (old squared)[i] }
+  claim every i in 0..steps.size {
+    can_brake(car, steps[i], squared[i], squared[next(i, squared.size)])
   }
 
-  claim squared.size == steps.size
-  claim every i in 0..steps.size { (old squared)[slowest] <= squared[i] <= (old squared)[i] }
   claim every i in 0..steps.size {
-    can_brake(car, steps[i], squared[i], squared[next(i, steps.size)])
-  }
-
-  claim every i in 0..steps.size {
-    if can_accelerate(car, steps[i], (old squared)[i], (old squared)[next(i, steps.size)]) {
-      can_accelerate(car, steps[i], squared[i], squared[next(i, steps.size)])
+    if can_accelerate(car, steps[i], (old squared)[i], (old squared)[next(i, squared.size)]) {
+      can_accelerate(car, steps[i], squared[i], squared[next(i, squared.size)])
     }
   }
 
@@ -296,12 +314,12 @@ fn limit_by_brakes(car: Car, steps: [Step], slowest: Size, edit squared: List<In
 
   count = steps.size
   for offset in reverse 0..count {
-    invariant every i in 0..count { (old squared)[slowest] <= squared[i] <= (old squared)[i] }
+    invariant every i in 0..squared.size { floor <= squared[i] <= (old squared)[i] }
 
-    // Counting round the lap from the slowest joint, the steps from `offset` on are settled.
+    // Counting round the lap from `first`, the steps from `offset` on are settled.
     invariant every i in 0..count {
-      if (if i < slowest { i + count } else { i }) >= slowest + offset {
-        can_brake(car, steps[i], squared[i], squared[next(i, count)])
+      if (if i < first { i + count } else { i }) >= first + offset {
+        can_brake(car, steps[i], squared[i], squared[next(i, squared.size)])
       }
     }
 
@@ -311,8 +329,8 @@ fn limit_by_brakes(car: Car, steps: [Step], slowest: Size, edit squared: List<In
       }
     }
 
-    at = if slowest + offset < count { slowest + offset } else { slowest + offset - count }
-    squared[at] = min(squared[at], squared[next(at, count)] + car.braking(steps[at]))
+    at = if first + offset < count { first + offset } else { first + offset - count }
+    squared[at] = min(squared[at], squared[next(at, squared.size)] + car.braking(steps[at]))
   }
 }
 
@@ -328,7 +346,7 @@ pub fn km_per_hour(squared: Int) -> Int {
 pub fn lap_seconds(steps: [Step], squared: [Int]) -> F64 {
   var seconds = 0.0
   for at, step in steps {
-    mean_speed = (F64(squared[at]).sqrt() + F64(squared[next(at, steps.size)]).sqrt()) / 2.0
+    mean_speed = (F64(squared[at]).sqrt() + F64(squared[next(at, squared.size)]).sqrt()) / 2.0
     seconds += F64(step.length()) / mean_speed
   }
 

@@ -21,7 +21,7 @@ test "the car brakes before the start line for a bend just after it" {
 }
 
 test "on an open track the car starts from rest and stops at the end" {
-  expect shown_speeds([:straight(1)], is_closed: false) == [0, 39, 55, 53]
+  expect shown_speeds([:straight(1)], is_closed: false) == [0, 39, 55, 53, 0]
 }
 
 test "the car brakes from a lower speed downhill than uphill" {
@@ -45,11 +45,15 @@ test "a piece's steps add up to its length" (part: Piece) {
 // Starts at top speed everywhere, and keeps lowering any speed that breaks a rule.
 fn fastest_lap(car: Car, road: [Step], is_closed: Bool) -> List<Int> {
   var squared = List.filled(road.size, car.top_speed * car.top_speed)
-  if not is_closed and road.size > 0 { squared[0] = 0 }
+  if not is_closed and road.size > 0 {
+    squared[0] = 0
+    squared.push(0)
+  }
+
   loop {
     before = copy squared
     for i, step in road {
-      j = (i + 1) % road.size
+      j = (i + 1) % squared.size
       squared[i] = min(min(squared[i], car.limit(step)), squared[j] + car.braking(step))
       squared[j] = min(min(squared[j], car.limit(step)), car.accelerated(step, squared[i]))
     }
@@ -76,10 +80,13 @@ test "the speeds and the time are the model's" (track: Track, car: Car, is_close
   squared = estimate(car, steps(track), is_closed)
   expect squared.size == expected.size
 
-  var seconds = 0.0
   for at, speed in expected {
     expect 0.9995 * speed <= F64(squared[at]).sqrt() / 100.0 <= speed + 1e-9
-    seconds += 2.0 * road[at].meters / (speed + expected[(at + 1) % road.size])
+  }
+
+  var seconds = 0.0
+  for at, stretch in road {
+    seconds += 2.0 * stretch.meters / (expected[at] + expected[(at + 1) % expected.size])
   }
 
   expect (lap_seconds(steps(track), squared) - seconds).abs() <= 0.001 * seconds

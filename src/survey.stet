@@ -18,7 +18,7 @@ pub type Survey {
   pub readonly tiles: List<Tile>,
   pub readonly crossings: List<Crossing>,  // One for each tile.
   pub readonly steps: List<Step>,
-  pub readonly squared_speeds: List<Int>,  // One for each step.
+  pub readonly squared_speeds: List<Int>,  // One for each step, and one for an open road's end.
   pub readonly efforts: List<Effort>,      // One for each step.
   pub readonly zones: List<Zone>,
   pub readonly line: List<Point>,  // Where each step begins, and then where the last one ends.
@@ -36,7 +36,7 @@ pub type Survey {
   }
   claim @steps == speed.steps(@pieces)
   claim speed.cover(@steps, @pieces)
-  claim speed.is_drivable(@car, @steps, @squared_speeds)
+  claim speed.is_drivable(@car, @steps, @is_closed, @squared_speeds)
   claim speed.is_possible(@car, @steps, @is_closed, @squared_speeds)
   claim speed.is_unbeaten(@car, @steps, @is_closed, @squared_speeds)
   claim @efforts == braking.efforts(@car, @steps, @squared_speeds)

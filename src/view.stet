@@ -207,7 +207,7 @@ fn row_title(row: Row) -> Text {
 fn speed_change(survey: Survey, first: Size, end: Size) -> Text {
   if first == end { return "" }
   entry = speed.km_per_hour(survey.squared_speeds[first])
-  exit = speed.km_per_hour(survey.squared_speeds[speed.next(end - 1, survey.steps.size)])
+  exit = speed.km_per_hour(survey.squared_speeds[speed.next(end - 1, survey.squared_speeds.size)])
   "{entry}→{"{exit}".pad_end(3)}"
 }
 
