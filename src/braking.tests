@@ -3,12 +3,12 @@ import ./piece { Piece }
 import ./physics
 import ./samples { Sketch, Track, built, left }
 import ./speed
-import ./speed { Car }
+import ./speed { Car, Start }
 import ./survey { Survey }
 
-fn zones_of(pieces: [Piece], is_closed: Bool = true) -> List<Zone> {
+fn zones_of(pieces: [Piece], is_closed: Bool = true, start: Start = :standing) -> List<Zone> {
   road = speed.steps(pieces)
-  zones(:touring, road, speed.estimate(:touring, road, is_closed))
+  zones(:touring, road, speed.estimate(:touring, road, is_closed, start))
 }
 
 fn oval(length: Int, curve: piece.Curve) -> List<Piece> {
@@ -40,9 +40,20 @@ test "the end of an open road is a stop, and no place to pass" {
   expect stop.exit_km_per_hour == 0 and not stop.is_passing_place()
 }
 
-test "each braking step is in one zone" (sketch: Sketch, car: Car, is_closed: Bool) {
+test "braking at a rolling start is a zone of its own, and no place to pass" {
+  found = zones_of([:straight(2), left, :straight(2)], is_closed: false, start: :rolling)
+  expect found.map(zone => zone.label()) == ["161 to 58 km/h in 80 m", "95 to 0 km/h in 40 m"]
+  expect found[0].first == 0 and found[0].run_up_meters == 0 and not found[0].is_passing_place()
+}
+
+test "a road that's all braking is one zone" {
+  found = zones_of([:straight(2)], is_closed: false, start: :rolling)
+  expect found.map(zone => zone.label()) == ["151 to 0 km/h in 80 m"]
+}
+
+test "each braking step is in one zone" (sketch: Sketch, car: Car, is_closed: Bool, start: Start) {
   road = speed.steps(built(sketch))
-  squared = speed.estimate(car, road, is_closed)
+  squared = speed.estimate(car, road, is_closed, start)
   var covered = List.filled(road.size, 0)
   for zone in zones(car, road, squared) {
     var at: Int = zone.first, length = 0
@@ -138,9 +149,9 @@ fn stops(car: Car, pieces: [Piece], is_closed: Bool, squared: [Int]) -> List<Sto
 // A zone's lengths are whole meters, from steps that are up to 0.1% short.
 fn is_rounded_down(shown: Int, meters: F64) -> Bool { 0.999 * meters - 1.0 < F64(shown) <= meters }
 
-fn expect_model_zones(car: Car, pieces: [Piece], is_closed: Bool) {
+fn expect_model_zones(car: Car, pieces: [Piece], is_closed: Bool, start: Start) {
   road = speed.steps(pieces)
-  squared = speed.estimate(car, road, is_closed)
+  squared = speed.estimate(car, road, is_closed, start)
   (found, expected) = (zones(car, road, squared), stops(car, pieces, is_closed, squared))
   expect found.map(zone => Int(zone.first)) == expected.map(stop => stop.first)
   for at, stop in expected {
@@ -156,11 +167,15 @@ fn expect_model_zones(car: Car, pieces: [Piece], is_closed: Bool) {
 }
 
 test "zones and passing places are the model's, on a twisty track" (sketch: Sketch, car: Car) {
-  for is_closed in [true, false] { expect_model_zones(car, built(sketch), is_closed) }
+  for is_closed in [true, false] {
+    for start in Start.all { expect_model_zones(car, built(sketch), is_closed, start) }
+  }
 }
 
 test "zones and passing places are the model's, on a long track" (track: Track, car: Car) {
-  for is_closed in [true, false] { expect_model_zones(car, track, is_closed) }
+  for is_closed in [true, false] {
+    for start in Start.all { expect_model_zones(car, track, is_closed, start) }
+  }
 }
 
 test "zones and passing places are the model's, for any two bends after top speed" {
@@ -170,5 +185,6 @@ test "zones and passing places are the model's, for any two bends after top spee
     car,
     [:straight(50), :bend(:left, first), between, :bend(:right, second)],
     true,
+    :standing,
   )
 }

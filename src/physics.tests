@@ -1,7 +1,7 @@
 // A slow model of a lap, in meters and seconds. It has its own figures, and calls none of the code.
 import math { pi }
 import ./piece { Piece }
-import ./speed { Car }
+import ./speed { Car, Start }
 
 // Speed is in m/s, and the rest are in m/s².
 pub data Figures { top_speed: F64, grip: F64, brakes: F64, traction: F64 }
@@ -10,6 +10,13 @@ pub table figures(car: Car) -> Figures {
   :touring => Figures { top_speed: 70.0, grip: 13.0, brakes: 11.0, traction: 6.0 }
   :formula => Figures { top_speed: 90.0, grip: 26.0, brakes: 30.0, traction: 12.0 }
   :kart    => Figures { top_speed: 35.0, grip: 14.0, brakes: 8.0, traction: 5.0 }
+}
+
+table approach_km_per_hour(start: Start, car: Car) -> F64 {
+  :standing | _        => 0.0
+  :rolling  | :touring => 180.0
+  :rolling  | :formula => 234.0
+  :rolling  | :kart    => 117.0
 }
 
 // About 10 m of road. A straight has an infinite radius.
@@ -35,11 +42,11 @@ fn arc(radius: F64, count: Size) -> List<Stretch> {
 
 // Returns the m/s at the start of each stretch, and at the end of an open road. It begins with top
 // speed everywhere, and keeps lowering any speed that breaks a rule.
-pub fn lap(car: Car, road: [Stretch], is_closed: Bool) -> List<F64> {
+pub fn lap(car: Car, road: [Stretch], is_closed: Bool, start: Start) -> List<F64> {
   Figures { top_speed, grip, brakes, traction } = figures(car)
   var speeds = List.filled(road.size, top_speed)
   if not is_closed and road.size > 0 {
-    speeds[0] = 0.0
+    speeds[0] = approach_km_per_hour(start, car) / 3.6
     speeds.push(0.0)
   }
 

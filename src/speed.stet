@@ -10,12 +10,16 @@ import ./piece { Curve, Piece }
 
 part proofs/speed
 
-// `top_speed` is in cm/s. The others are in cm/s²: sideways, slowing, and pulling away from rest.
-pub table Car | top_speed: Int | grip: Int | brakes: Int | traction: Int {
-  touring     | 7000           | 1300      | 1100        | 600
-  formula     | 9000           | 2600      | 3000        | 1200
-  kart        | 3500           | 1400      | 800         | 500
+// `top_speed` and `racing_pace` are in cm/s. The others are in cm/s²: sideways, slowing, and
+// pulling away from rest.
+pub table Car | top_speed: Int | racing_pace: Int | grip: Int | brakes: Int | traction: Int {
+  touring     | 7000           | 5000             | 1300      | 1100        | 600
+  formula     | 9000           | 6500             | 2600      | 3000        | 1200
+  kart        | 3500           | 3250             | 1400      | 800         | 500
 }
+
+// How the car comes to an open track's start line: at rest, or at its racing pace.
+pub type Start = standing | rolling
 
 const gravity = 981
 
@@ -174,10 +178,28 @@ spec fn can_accelerate(car: Car, step: Step, entry: Int, exit: Int) -> Bool {
   (exit - entry) * top <= pull * (top - entry)
 }
 
+// Racing pace is 180, 234 or 117 km/h, and 1 km/h is 1000/36 cm/s.
+spec fn can_start_at(car: Car, start: Start, squared: Int) -> Bool {
+  match (start, car) {
+    (:standing, _) => squared == 0
+    (:rolling, :touring) => 36 * 36 * squared <= 180_000 * 180_000
+    (:rolling, :formula) => 36 * 36 * squared <= 234_000 * 234_000
+    (:rolling, :kart) => 36 * 36 * squared <= 117_000 * 117_000
+  }
+}
+
 // The car could really drive these speeds: they ask too much of neither tires, brakes nor engine.
-pub spec fn is_possible(car: Car, steps: [Step], is_closed: Bool, squared: [Int]) -> Bool {
+pub spec fn is_possible(
+  car: Car,
+  steps: [Step],
+  is_closed: Bool,
+  start: Start,
+  squared: [Int],
+) -> Bool {
   is_drivable(car, steps, is_closed, squared)
-    and (is_closed or steps.is_empty() or (squared[0] == 0 and squared[steps.size] == 0))
+    and (is_closed
+      or steps.is_empty()
+      or (can_start_at(car, start, squared[0]) and squared[steps.size] == 0))
     and every i in 0..steps.size {
       exit = if is_closed and i == steps.size - 1 { squared[0] } else { squared[i + 1] }
       0 <= squared[i] <= car.top_speed * car.top_speed
@@ -186,38 +208,48 @@ pub spec fn is_possible(car: Car, steps: [Step], is_closed: Bool, squared: [Int]
 }
 
 // No possible lap is faster than these speeds at any point.
-pub spec fn is_unbeaten(car: Car, steps: [Step], is_closed: Bool, squared: [Int]) -> Bool {
+pub spec fn is_unbeaten(
+  car: Car,
+  steps: [Step],
+  is_closed: Bool,
+  start: Start,
+  squared: [Int],
+) -> Bool {
   squared.size == joint_count(steps, is_closed) and every rival: List<Int> {
-    if is_possible(car, steps, is_closed, rival) {
+    if is_possible(car, steps, is_closed, start, rival) {
       every i in 0..squared.size { rival[i] <= squared[i] }
     }
   }
 }
 
-// Returns the squared speed at each joint. On an open track, the car starts from rest and stops
-// where the road ends.
-pub fn estimate(car: Car, steps: [Step], is_closed: Bool) -> List<Int> {
+// Returns the squared speed at each joint. On an open track, the car stops where the road ends.
+// If it couldn't slow in time for that or for a bend from a rolling start, it has already braked
+// before the line.
+pub fn estimate(car: Car, steps: [Step], is_closed: Bool, start: Start) -> List<Int> {
   claim is_drivable(car, steps, is_closed, result)
 
   // It's the fastest lap that the car could drive.
-  claim is_possible(car, steps, is_closed, result)
-  claim is_unbeaten(car, steps, is_closed, result)
+  claim is_possible(car, steps, is_closed, start, result)
+  claim is_unbeaten(car, steps, is_closed, start, result)
 
   // On a circuit, the car is never slower than in the tightest kind of bend.
   claim if is_closed {
     every squared in result { squared >= car.grip * 2000 }
   }
 
-  claim if not is_closed and steps.size > 0 { result[0] == 0 and result[steps.size] == 0 }
+  claim if not is_closed and steps.size > 0 {
+    (start == :rolling or result[0] == 0) and result[steps.size] == 0
+  }
 
   var squared = joint_limits(car, steps)
   if steps.is_empty() { return squared }
   if not is_closed {
-    squared[0] = 0
+    approach = if start == :rolling { car.racing_pace } else { 0 }
+    squared[0] = min(approach * approach, car.limit(steps[0]))
     squared.push(0)
   }
 
-  prove is_unbeaten(car, steps, is_closed, squared)
+  prove is_unbeaten(car, steps, is_closed, start, squared)
 
   // Nothing can lower the speed at a circuit's slowest joint, so one lap each way from there
   // settles all the others, wherever the start line is. An open road is settled from end to end.
@@ -234,7 +266,7 @@ pub fn estimate(car: Car, steps: [Step], is_closed: Bool) -> List<Int> {
 
 // The limits as they'd be on a circuit.
 fn joint_limits(car: Car, steps: [Step]) -> List<Int> {
-  claim is_unbeaten(car, steps, true, result)
+  claim every start: Start { is_unbeaten(car, steps, true, start, result) }
 
   List.filled_by(steps.size, at => {
     min(car.limit(steps[previous(at, steps.size)]), car.limit(steps[at]))
@@ -262,9 +294,9 @@ fn limit_by_throttle(car: Car, steps: [Step], first: Size, edit squared: List<In
     can_accelerate(car, steps[i], squared[i], squared[next(i, squared.size)])
   }
 
-  claim every is_closed: Bool {
-    if is_unbeaten(car, steps, is_closed, old squared) {
-      is_unbeaten(car, steps, is_closed, squared)
+  claim every is_closed: Bool, start: Start {
+    if is_unbeaten(car, steps, is_closed, start, old squared) {
+      is_unbeaten(car, steps, is_closed, start, squared)
     }
   }
 
@@ -277,9 +309,9 @@ fn limit_by_throttle(car: Car, steps: [Step], first: Size, edit squared: List<In
       }
     }
 
-    invariant every is_closed: Bool {
-      if is_unbeaten(car, steps, is_closed, old squared) {
-        is_unbeaten(car, steps, is_closed, squared)
+    invariant every is_closed: Bool, start: Start {
+      if is_unbeaten(car, steps, is_closed, start, old squared) {
+        is_unbeaten(car, steps, is_closed, start, squared)
       }
     }
 
@@ -306,9 +338,9 @@ fn limit_by_brakes(car: Car, steps: [Step], first: Size, edit squared: List<Int>
     }
   }
 
-  claim every is_closed: Bool {
-    if is_unbeaten(car, steps, is_closed, old squared) {
-      is_unbeaten(car, steps, is_closed, squared)
+  claim every is_closed: Bool, start: Start {
+    if is_unbeaten(car, steps, is_closed, start, old squared) {
+      is_unbeaten(car, steps, is_closed, start, squared)
     }
   }
 
@@ -323,9 +355,9 @@ fn limit_by_brakes(car: Car, steps: [Step], first: Size, edit squared: List<Int>
       }
     }
 
-    invariant every is_closed: Bool {
-      if is_unbeaten(car, steps, is_closed, old squared) {
-        is_unbeaten(car, steps, is_closed, squared)
+    invariant every is_closed: Bool, start: Start {
+      if is_unbeaten(car, steps, is_closed, start, old squared) {
+        is_unbeaten(car, steps, is_closed, start, squared)
       }
     }
 

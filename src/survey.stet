@@ -37,8 +37,8 @@ pub type Survey {
   claim @steps == speed.steps(@pieces)
   claim speed.cover(@steps, @pieces)
   claim speed.is_drivable(@car, @steps, @is_closed, @squared_speeds)
-  claim speed.is_possible(@car, @steps, @is_closed, @squared_speeds)
-  claim speed.is_unbeaten(@car, @steps, @is_closed, @squared_speeds)
+  claim speed.is_possible(@car, @steps, @is_closed, :standing, @squared_speeds)
+  claim speed.is_unbeaten(@car, @steps, @is_closed, :standing, @squared_speeds)
   claim @efforts == braking.efforts(@car, @steps, @squared_speeds)
 
 pub fn Survey.of(pieces: [Piece], car: Car) -> Survey {
@@ -47,7 +47,7 @@ pub fn Survey.of(pieces: [Piece], car: Car) -> Survey {
   is_closed = pose.is_closed(pieces)
   tiles = crossing.tiles(pose.start, pieces)
   steps = speed.steps(pieces)
-  squared_speeds = speed.estimate(car, steps, is_closed)
+  squared_speeds = speed.estimate(car, steps, is_closed, :standing)
   line = center_line(pieces)
   (southwest, northeast) = bounds(line)
   Survey {
