@@ -28,6 +28,14 @@ pub fn App.apply(edit self, change: Change) {
   @editor.apply(change) catch refusal { @notice = refusal.message }
 }
 
+pub fn App.switch_start(edit self) {
+  @apply(:switch_start)
+  @notice = match @editor.design.start {
+    :standing => "Standing start, while the track is open."
+    :rolling => "Rolling start, while the track is open."
+  }
+}
+
 pub fn App.ask_for_section(edit self) {
   if @editor.selected_row() is none { fail Refusal.empty }
   @typed_name = ""

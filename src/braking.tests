@@ -69,7 +69,7 @@ test "each braking step is in one zone" (sketch: Sketch, car: Car, is_closed: Bo
 
 test "a bend that the kart takes flat out at top speed is part of its run" {
   fast = Piece.bend(:left, each(piece.Curve.fast, :sweeping))
-  survey = Survey.of([:straight(50), fast, :straight(3), left, :straight(1)], :kart)
+  survey = Survey.of([:straight(50), fast, :straight(3), left, :straight(1)], :kart, :standing)
   expect survey.passing_places().map(zone => zone.label()) == ["125 to 60 km/h in 60 m"]
   expect not survey.efforts[..survey.zones[0].first].has(:hold)
 }
@@ -100,16 +100,16 @@ test "for each car and bend, passing begins at one length of straight" {
     each((Car.touring, [7, 7, 7, 12]), (Car.formula, [7, 7, 7, 18]), (Car.kart, [7, 51, 51, 51]))
   for curve in piece.Curve.all {
     for length in 1..=50 {
-      count = Survey.of(oval(length, curve), car).passing_places().size
+      count = Survey.of(oval(length, curve), car, :standing).passing_places().size
       expect count == if length >= shortest[Int(curve)] { 2 } else { 0 }
     }
   }
 }
 
 test "a run of just 200 m is enough, and one step less isn't" {
-  [enough, _] = Survey.of(oval(7, :tight), :touring).zones else panic("there are two")
+  [enough, _] = Survey.of(oval(7, :tight), :touring, :standing).zones else panic("there are two")
   expect enough.run_up_meters == 200 and enough.is_passing_place()
-  [short, _] = Survey.of(oval(6, :tight), :kart).zones else panic("there are two")
+  [short, _] = Survey.of(oval(6, :tight), :kart, :standing).zones else panic("there are two")
   expect short.run_up_meters == 190 and not short.is_passing_place()
 }
 

@@ -27,5 +27,5 @@ pub fn Closing.select(edit self, at: Size) {
 pub fn Closing.added_pieces(self) -> (Size, Size) { (@track.pieces.size, @preview.pieces.size) }
 
 fn preview_of(track: Survey, offer: Offer) -> Frozen<Survey> {
-  Frozen.of(Survey.of(track.pieces + offer.pieces, track.car))
+  Frozen.of(Survey.of(track.pieces + offer.pieces, track.car, track.start))
 }

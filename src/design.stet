@@ -2,9 +2,9 @@
 import json { Json }
 import ./outline { Outline, pieces_in }
 import ./piece { Piece }
-import ./speed { Car }
+import ./speed { Car, Start }
 
-pub data Design { car: Car = :touring, outline: Outline = Outline.of([]) }
+pub data Design { car: Car = :touring, start: Start = :standing, outline: Outline = Outline.of([]) }
 
 pub Design is Json { is_saved = true }
 

@@ -12,6 +12,7 @@ pub type Change =
   | add(Outline)
   | append(Outline)
   | next_car
+  | switch_start
   | duplicate
   | remove
   | move_up
@@ -55,10 +56,12 @@ pub type Editor {
 }
   // What's drawn is never out of date.
   claim @survey.pieces == @design.pieces() and @survey.car == @design.car
+  claim @survey.start == @design.start
   // Nothing but a fold changes the design without leaving the old one a single undo or redo away.
   claim every method except [show] {
     (same_but_for_folds(@design.outline.rows, old @design.outline.rows)
-        and @design.car == old @design.car)
+        and @design.car == old @design.car
+        and @design.start == old @design.start)
       or @earlier().last() == old @design.value
       or @later().last() == old @design.value
   }
@@ -68,7 +71,7 @@ spec fn Editor.earlier(self) -> [Design] { @past.map(version => version.design) 
 spec fn Editor.later(self) -> [Design] { @future.map(version => version.design) }
 
 pub fn Editor.new(take design: Design) -> Editor {
-  survey = Survey.of(design.pieces(), design.car)
+  survey = Survey.of(design.pieces(), design.car, design.start)
   Editor { design: Frozen.of(design), selected: 0, survey: Frozen.of(survey) }
 }
 
@@ -108,6 +111,7 @@ pub fn Editor.apply(edit self, change: Change) {
   claim if succeeds and change is :fit(resizes) {
     @design.outline.rows == with_lengths(old @design.outline.rows, resizes)
       and @design.car == old @design.car
+      and @design.start == old @design.start
       and @selected == old @selected
   }
 
@@ -182,7 +186,7 @@ pub fn can_be_undone(take editor: Editor, change: Change) -> Bool {
 fn Editor.version(self) -> Version { Version { design: @design.value, selected: @selected } }
 
 fn Editor.show(edit self, take version: Version) {
-  @survey = Frozen.of(Survey.of(version.design.pieces(), version.design.car))
+  @survey = Frozen.of(Survey.of(version.design.pieces(), version.design.car, version.design.start))
   @selected = version.selected
   @design = Frozen.of(version.design)
 }
@@ -190,7 +194,7 @@ fn Editor.show(edit self, take version: Version) {
 fn Version.apply(edit self, change: Change) {
   edit outline = @design.outline
   at = @selected
-  if outline.rows.is_empty() and change is not :add(_) | :append(_) | :next_car {
+  if outline.rows.is_empty() and change is not :add(_) | :append(_) | :next_car | :switch_start {
     fail Refusal.empty
   }
 
@@ -198,6 +202,7 @@ fn Version.apply(edit self, change: Change) {
     :add(more) => @selected = outline.add_below(at, more)
     :append(more) => @selected = outline.append(more)
     :next_car => @design.car = Car.all[(Int(@design.car) + 1) % Car.all.size]
+    :switch_start => @design.start = if @design.start == :standing { :rolling } else { :standing }
     :duplicate => @selected = outline.duplicate(at)
     :remove => {
       outline.remove(at)

@@ -61,6 +61,7 @@ type Actions = List<Action> where it.size <= 60
 
 const changes: List<Change> = [
   :next_car,
+  :switch_start,
   :append(Outline.of([left])),
   :duplicate,
   :remove,

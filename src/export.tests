@@ -38,7 +38,7 @@ test "a bridge is drawn after the road under it, whichever is driven first" {
 }
 
 test "every clash and passing place has its mark" (sketch: Sketch) {
-  survey = Survey.of(built(sketch), :touring)
+  survey = Survey.of(built(sketch), :touring, :standing)
   picture = picture_of(survey.pieces)
   expect picture.count(">X</text>") == survey.squares_with(:clash).size
   expect picture.count("<circle")

@@ -99,7 +99,7 @@ fn model_offers(outline: Outline, longest: Int = 50) -> List<Fit> {
 
   fits = found.sorted_by(each => (each.0, each.1)).first_items(5).map(((_, set, circuit)) => Fit {
     resizes: set.map(at => Resize { row: piece_rows[at], length: squares(circuit[at]) }),
-    has_clash: Survey.of(circuit, :touring).clash_text() is not none,
+    has_clash: Survey.of(circuit, :touring, :standing).clash_text() is not none,
   })
 
   fits.filter(fit => not fit.has_clash) + fits.filter(fit => fit.has_clash)

@@ -51,5 +51,6 @@ pub fn Fitting.describe(self, resize: Resize) -> (Text, Text) {
 }
 
 fn preview_of(design: Design, fit: Fit) -> Frozen<Survey> {
-  Frozen.of(Survey.of(pieces_in(resized(design.outline.rows, fit.resizes)), design.car))
+  pieces = pieces_in(resized(design.outline.rows, fit.resizes))
+  Frozen.of(Survey.of(pieces, design.car, design.start))
 }

@@ -1,31 +1,8 @@
 // Fits and locks as the designer meets them, by her keys and on an 80 by 24 screen.
 import json
-import extra/term_ui as ui
-import extra/tui
-import ./app { App }
 import ./map
 import ./outline { Outline }
-import ./view
-
-const ridge: [u8] = embed "../samples/ridge.json"
-
-fn sample() -> Design { json.decode_saved<Design>(ridge) }
-
-data Outcome { app: App, frame: tui.Frame }
-
-fn after(design: Design, keys: Str) -> Outcome {
-  var app = App.new(design), session = ui.Session.new((80, 24))
-  session.send_keys(keys, uses_alt: false)
-  frame = session.render((edit provider) => with ui.View = edit provider { view.show(edit app) })
-  Outcome { app, frame }
-}
-
-fn Outcome.says(self, text: Str) -> Bool { @frame.text().contains(text) }
-
-// The lines in the panel on the left, without its scroll bar.
-fn Outcome.list(self) -> List<Text> {
-  @frame.text().lines()[1..14].map(line => line.split_text("│").list()[1].trim_suffix("┃").trim())
-}
+import ./screen { Outcome, after, sample }
 
 // Each offer, with its lines joined by commas.
 fn Outcome.offers(self) -> List<Text> {

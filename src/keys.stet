@@ -31,6 +31,7 @@ pub table Command | key: Char | title: Str {
   fit             | 'F'       | "offer lengths that close it"
   lock            | 'L'       | "lock or unlock against fits"
   car             | 'v'       | "try another car"
+  start           | 'R'       | "standing or rolling start"
   export          | 'e'       | "export a picture"
   help            | '?'       | "show these keys"
   quit            | 'q'       | "quit"
@@ -86,6 +87,7 @@ fn run(edit app: App, command: Command) {
     :fit => app.offer_to_fit()
     :lock => app.apply(:toggle_lock)
     :car => app.apply(:next_car)
+    :start => app.switch_start()
     :export => app.ask_to_export()
     :help => app.dialog = :help
     :quit => ui.quit()

@@ -169,3 +169,20 @@ test "a spare has the locks too" {
   io.save("track.json", "junk")
   expect not keep_work(edit state) and saved_locks("track.unsaved.json") == [true, false]
 }
+
+test "R in a new design is saved, and the next run starts rolling" {
+  run_as_written()
+  Stdin.after(1s, "Rq")
+  expect main() == 0 and DesignFile.open("track.json").design.value == Design { start: :rolling }
+
+  Stdin.after(1s, "s++++++++e")
+  Stdin.after(2s, "q")
+  expect main() == 0 and Fs.files["track.svg"].contains("400 m in 9.7 s")
+}
+
+test "a spare has the start too" {
+  run_as_written()
+  Env.arguments = ["nope/track.json"]
+  Stdin.after(1s, "Rq")
+  expect main() == 1 and DesignFile.open("track.unsaved.json").design.start == :rolling
+}

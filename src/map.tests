@@ -3,7 +3,7 @@ import ./samples { Sketch, built, left }
 
 fn drawn(pieces: [Piece], selected: [(Size, Size)] = []) -> Frame {
   var frame = Frame.new((36, 8))
-  draw(edit frame, Survey.of(pieces, :touring), selected)
+  draw(edit frame, Survey.of(pieces, :touring, :standing), selected)
   frame
 }
 
@@ -47,7 +47,7 @@ test "a bridge isn't drawn as a clash" {
 }
 
 test "every clash has an X on it, however small the map" (sketch: Sketch, width: u8, height: u8) {
-  survey = Survey.of(built(sketch), :touring)
+  survey = Survey.of(built(sketch), :touring, :standing)
   var frame = Frame.new((width % 60 + 1, height % 20 + 1))
   draw(edit frame, survey, [(0, survey.steps.size)])
   lines = frame.text().lines().map(line => line.char_list())

@@ -3,7 +3,7 @@ import system { FakeDisk }
 import tasks
 import ./outline { Outline }
 import ./samples { Sketch, built }
-import ./speed { Car }
+import ./speed { Car, Start }
 import ./survey { Survey }
 
 with Fs, Disk, FileInfo, FileControl = FakeDisk.new()
@@ -14,11 +14,11 @@ fn straight(length: Int) -> Frozen<Design> {
 
 fn saved() -> Frozen<Design> { DesignFile.open("track.json").design }
 
-test "a design reads back as it was saved" (car: Car, name: Text, sketch: Sketch) {
+test "a design reads back as it was saved" (car: Car, start: Start, name: Text, sketch: Sketch) {
   run_as_written()
   var outline = Outline.section(name, built(sketch)), file = DesignFile.open("track.json")
   outline.group(0, "Outer")
-  design = Frozen.of(Design { car, outline })
+  design = Frozen.of(Design { car, start, outline })
   file.save(design)
   expect saved() == design and not file.needs_saving(design)
 }
@@ -86,7 +86,7 @@ const sample: [u8] = embed "../samples/ridge.json"
 
 test "the sample is a closed circuit with a bridge" {
   design = json.decode_saved<Design>(sample)
-  track = Survey.of(design.pieces(), design.car)
+  track = Survey.of(design.pieces(), design.car, design.start)
   expect track.is_closed and track.clash_text() is none and track.squares_with(:bridge).size == 1
 }
 

@@ -5,7 +5,7 @@ import ./crossing { Crossing, Square, Tile }
 import ./ground
 import ./piece { Piece, square_meters }
 import ./pose { Pose }
-import ./speed { Car, Step }
+import ./speed { Car, Start, Step }
 
 // A place on the ground, in meters east and north of the middle of the first square.
 pub data Point { x: F64, y: F64 }
@@ -13,6 +13,7 @@ pub data Point { x: F64, y: F64 }
 pub type Survey {
   pub readonly pieces: List<Piece>,
   pub readonly car: Car,
+  pub readonly start: Start,
   pub readonly end: Pose,
   pub readonly is_closed: Bool,
   pub readonly tiles: List<Tile>,
@@ -37,22 +38,23 @@ pub type Survey {
   claim @steps == speed.steps(@pieces)
   claim speed.cover(@steps, @pieces)
   claim speed.is_drivable(@car, @steps, @is_closed, @squared_speeds)
-  claim speed.is_possible(@car, @steps, @is_closed, :standing, @squared_speeds)
-  claim speed.is_unbeaten(@car, @steps, @is_closed, :standing, @squared_speeds)
+  claim speed.is_possible(@car, @steps, @is_closed, @start, @squared_speeds)
+  claim speed.is_unbeaten(@car, @steps, @is_closed, @start, @squared_speeds)
   claim @efforts == braking.efforts(@car, @steps, @squared_speeds)
 
-pub fn Survey.of(pieces: [Piece], car: Car) -> Survey {
-  claim result.pieces == pieces and result.car == car
+pub fn Survey.of(pieces: [Piece], car: Car, start: Start) -> Survey {
+  claim result.pieces == pieces and result.car == car and result.start == start
 
   is_closed = pose.is_closed(pieces)
   tiles = crossing.tiles(pose.start, pieces)
   steps = speed.steps(pieces)
-  squared_speeds = speed.estimate(car, steps, is_closed, :standing)
+  squared_speeds = speed.estimate(car, steps, is_closed, start)
   line = center_line(pieces)
   (southwest, northeast) = bounds(line)
   Survey {
     pieces,
     car,
+    start,
     end: pose.start.after_all(pieces),
     is_closed,
     tiles,

@@ -1,7 +1,7 @@
 import ./samples { Sketch, built, left }
 
 test "the center line has no jumps" (sketch: Sketch) {
-  survey = Survey.of(built(sketch), :touring)
+  survey = Survey.of(built(sketch), :touring, :standing)
   expect survey.line.size == survey.steps.size + 1
   for at in 0..survey.steps.size {
     (from, to) = (survey.line[at], survey.line[at + 1])
@@ -11,14 +11,15 @@ test "the center line has no jumps" (sketch: Sketch) {
 
 test "an oval is summed up" {
   // Each half is about 8.2 s of throttle, 3.2 s of braking and 3.9 s in the hairpin.
-  survey = Survey.of([:straight(10), left, left, :straight(10), left, left], :touring)
+  survey = Survey.of([:straight(10), left, left, :straight(10), left, left], :touring, :standing)
   expect survey.closure_text() == "Closed" and survey.clash_text() is none
   expect survey.lap_text() == "925 m in 30.5 s, 2 passing places"
   expect survey.steps_of(1, 3) == (40, 46)
 }
 
 test "a clash is put down to both of its pieces" {
-  survey = Survey.of([:straight(3), left, left, :straight(1), left, :straight(2)], :touring)
+  survey =
+    Survey.of([:straight(3), left, left, :straight(1), left, :straight(2)], :touring, :standing)
   expect survey.clash_text() == "no headroom in 1 square"
   expect survey.has_clash_in(0, 1) and survey.has_clash_in(5, 6) and not survey.has_clash_in(1, 5)
 }

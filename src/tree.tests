@@ -40,7 +40,7 @@ pub fn to_rows(nodes: [Node], depth: Size = 0) -> List<(Row, Bool)> {
 // Returns false if the change should be refused.
 pub fn apply(edit top: List<Node>, change: Change) -> Bool {
   match change {
-    :next_car => {}
+    :next_car | :switch_start => {}
     :append(more) => {
       top = from_rows(to_rows(top).map(pair => pair.0), -1)
       top.append(from_rows(more.rows, 0))
