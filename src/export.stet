@@ -78,7 +78,7 @@ fn label(point: Point, text: Str, color: Str, anchor: Str = "start") -> Html {
 fn caption(survey: Survey) -> List<(Str, Text)> {
   var lines: List<(Str, Text)> = [
     (ink, survey.closure_text()),
-    (ink, "{survey.car.name} car: {survey.lap_text()}"),
+    (ink, "{survey.car.name} car: {survey.lap_text()}{survey.start_suffix()}"),
     (brake_color, "The car brakes where the road is red."),
   ]
 

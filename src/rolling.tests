@@ -4,13 +4,19 @@ import ./design { Design }
 import ./export
 import ./outline { Outline }
 import ./piece { Piece }
-import ./samples { left }
+import ./samples { Sketch, built, left }
 import ./screen { Outcome, after, sample }
 
 fn track(pieces: [Piece]) -> Design { Design { outline: Outline.of(pieces) } }
 
 // The km/h into and out of a row of the list.
 fn Outcome.speeds(self, row: Size) -> Text { @list()[row].words().last() else panic("it's blank") }
+
+fn Outcome.chart_title(self) -> Text {
+  border = @frame.text().lines().first_where(line => line.starts_with("╭ Speed"))
+    else panic("there's no chart")
+  border.trim_prefix("╭ ").cut_text(" ─").0
+}
 
 fn Outcome.picture(self) -> Text { export.svg(@app.editor.design.value) }
 
@@ -21,8 +27,36 @@ test "R gives the opened sample a rolling start" {
   expect standing.speeds(1) == "0→58" and standing.says("2,920 m in 88.1 s, 2 passing places\n")
   expect rolling.speeds(1) == "180→58" and rolling.says("2,920 m in 82.5 s, 2 passing places\n")
   expect rolling.says("Rolling start, while the track is open.")
+  expect rolling.chart_title() == "Speed, up to 229 km/h, rolling start"
+  expect not standing.says("rolling") and not standing.picture().contains("rolling")
   expect each(standing, rolling).says("\nOpen: the start is 40 m west\n")
   expect after(sample(), "j+R{"j".repeat(27)}").speeds(11) == "100→0"
+}
+
+test "the picture follows a rolling start, and says so" {
+  picture = after(sample(), "j+R").picture()
+  expect picture.contains(">touring car: 2,920 m in 82.5 s, 2 passing places, rolling start<")
+  expect picture.contains("P1: pass at 420 m, braking from 229 to 58 km/h")
+}
+
+test "a preview is a flying lap" {
+  fit = after(sample(), "j+RF")
+  expect fit.says("2,880 m in 79.9 s") and fit.chart_title() == "Speed, up to 226 km/h"
+
+  keys = each("F", "Fj", "c", "cj")
+  expect after(sample(), "j+R{keys}").frame.runs() == after(sample(), "j+{keys}").frame.runs()
+}
+
+test "any closed circuit looks the same with either start" (sketch: Sketch) {
+  standing = after(track(built(sketch) + [left]), "c\r")
+  rolling = after(track(built(sketch) + [left]), "Rc\r")
+  if standing.says("too far away") { return }
+  expect rolling.says("\nClosed\n") and rolling.app.editor.design.start == :rolling
+  expect rolling.frame.runs() == standing.frame.runs() and rolling.picture() == standing.picture()
+}
+
+test "R does nothing in a preview, and is a letter in a name" {
+  expect after(sample(), each("j+FRq", "j+cRq", "nR\r")).app.editor.design.start == :standing
 }
 
 test "the choice is a step to undo" {
@@ -34,6 +68,7 @@ test "the choice is a step to undo" {
 test "a closed circuit keeps its flying lap, and the choice is kept for when it opens" {
   closed = after(sample(), "R")
   expect closed.says("\nClosed\ntouring car: 2,880 m in 79.9 s") and closed.speeds(0) == "176→58"
+  expect closed.chart_title() == "Speed, up to 226 km/h"
   expect closed.picture() == export.svg(sample())
   expect after(closed.reopened(), "j+").says("in 82.5 s")
 
@@ -65,7 +100,9 @@ test "a rolling start can lead onto a ramp" {
 test "the choice can be made before there's a track" {
   empty = after(Design {}, "R")
   expect empty.says("Rolling start, while the track is open.")
+  expect empty.chart_title() == "Speed, up to 0 km/h"
 
   shown = after(empty.reopened(), "s++++++++")
   expect shown.speeds(0) == "180→0" and shown.says("400 m in 9.7 s")
+  expect shown.chart_title() == "Speed, up to 214 km/h, rolling start"
 }

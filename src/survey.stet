@@ -176,6 +176,12 @@ pub fn Survey.clash_text(self) -> Text? {
   if count == 0 { none } else { "no headroom in {count.with_noun("square", "squares")}" }
 }
 
+// What the chart's title and the picture's line about the car end with.
+pub fn Survey.start_suffix(self) -> Str {
+  is_open = not @is_closed and not @pieces.is_empty()
+  if is_open and @start == :rolling { ", rolling start" } else { "" }
+}
+
 pub fn Survey.lap_text(self) -> Text {
   seconds = speed.lap_seconds(@steps, @squared_speeds).to_fixed(1)
   passing = @passing_places().size.with_noun("passing place", "passing places")

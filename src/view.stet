@@ -99,7 +99,7 @@ fn panels(take survey: Frozen<Survey>, pieces: [(Size, Size)], title: Str, list:
   })
 
   fastest = speed.km_per_hour(survey.squared_speeds.max() else 0)
-  ui.panel("Speed, up to {fastest} km/h", height: :percent(25), () => {
+  ui.panel("Speed, up to {fastest} km/h{survey.start_suffix()}", height: :percent(25), () => {
     ui.canvas((edit frame) => chart.draw(edit frame, survey.value, steps))
   })
 }

@@ -128,6 +128,7 @@ test "a refusal is explained until the next key" {
 test "the help fits the screen, and no key has two jobs" {
   screen = screen_after("?")
   expect Command.all.all(command => screen.contains("{command.key}  {command.title}"))
+  expect screen.contains("Esc closes") and screen.contains("│ this. ")
   expect Set.of(Command.all.map(command => command.key)).size == Command.all.size
 }
 

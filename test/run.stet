@@ -133,6 +133,7 @@ fn main() {
   edit_design(track, [
     ("", "no headroom in 44 squares"),
     ("x", "Open"),
+    ("R", "km/h, rolling start"),
     ("c", "With this run"),
     ("\re", "Exported track.svg"),
   ])
