@@ -260,13 +260,16 @@ pub fn estimate(car: Car, steps: [Step], is_closed: Bool, start: Start) -> List<
   }
 
   limit_by_throttle(car, steps, first, edit squared)
+  prove is_unbeaten(car, steps, is_closed, start, squared)
   limit_by_brakes(car, steps, first, edit squared)
+  prove is_unbeaten(car, steps, is_closed, start, squared)
   squared
 }
 
 // The limits as they'd be on a circuit.
 fn joint_limits(car: Car, steps: [Step]) -> List<Int> {
   claim every start: Start { is_unbeaten(car, steps, true, start, result) }
+  claim every limit in result { limit >= car.grip * 2000 }
 
   List.filled_by(steps.size, at => {
     min(car.limit(steps[previous(at, steps.size)]), car.limit(steps[at]))

@@ -69,6 +69,12 @@ pub fn Survey.of(pieces: [Piece], car: Car, start: Start) -> Survey {
   }
 }
 
+// A closed circuit's lap is the same whichever start is chosen.
+pub proof fn circuit_ignores_start(one: Survey, other: Survey) {
+  require one.is_closed and one.pieces == other.pieces and one.car == other.car
+  claim one.squared_speeds == other.squared_speeds and one.efforts == other.efforts
+}
+
 fn center_line(pieces: [Piece]) -> List<Point> {
   var line = List<Point>(), joint = pose.start
   for piece in pieces {
