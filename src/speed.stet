@@ -260,7 +260,6 @@ pub fn estimate(car: Car, steps: [Step], is_closed: Bool, start: Start) -> List<
   }
 
   limit_by_throttle(car, steps, first, edit squared)
-  prove is_unbeaten(car, steps, is_closed, start, squared)
   limit_by_brakes(car, steps, first, edit squared)
   prove is_unbeaten(car, steps, is_closed, start, squared)
   squared
@@ -309,12 +308,6 @@ fn limit_by_throttle(car: Car, steps: [Step], first: Size, edit squared: List<In
     invariant every i in 0..count {
       if (if i < first { i + count } else { i }) < first + offset {
         can_accelerate(car, steps[i], squared[i], squared[next(i, squared.size)])
-      }
-    }
-
-    invariant every is_closed: Bool, start: Start {
-      if is_unbeaten(car, steps, is_closed, start, old squared) {
-        is_unbeaten(car, steps, is_closed, start, squared)
       }
     }
 
