@@ -1,7 +1,7 @@
 # Notes
 
 ## Open questions
-- Is it right that a rolling start can cross the line below racing pace? From that pace, the car can't always slow in time for an early bend, or stop on a short road. Rules 3 and 4 win, so it has then braked before the line: the touring car shows 58→58 if the first piece is a tight bend, and 151→0 on a lone straight of 80 m.
+None.
 
 ## Rules that must always hold
 1. My circuit is called closed only when its end meets its start exactly, in position, heading and height, and an open one always names what is off.
@@ -22,7 +22,8 @@
 ## Other rules
 - A square of the grid is 40 m, a ramp rises 3 m in each square, and a crossing needs 6 m of headroom. Every bend is a right angle.
 - A crossing is any grid square that the road's center line passes through twice. That errs on the side of marking: two wide bends that share a square are marked even if they don't touch, and a ramp fills its square from its foot to its top. So a ramp exactly 6 m above another is marked.
-- On an open track, the car stops where the road ends. A standing start is from rest. A rolling start crosses the line at racing pace, or as near to it as the road ahead allows. A closed circuit gets a flying lap.
+- On an open track, the car stops where the road ends. A standing start is from rest. A closed circuit gets a flying lap.
+- A rolling start crosses the line at racing pace, or below it when a bend or the road's end needs that. The car has then braked before the line: the touring car shows 58→58 if the first piece is a tight bend, and 151→0 on a lone straight of 80 m.
 - Nothing before an open track's start line counts. Braking that's under way there is a zone that begins at the line, with no run before it, so it's never a passing place.
 - A design with no pieces isn't an open track, so its chart doesn't say "rolling start". The status line never does.
 - Like `v`, `R` does nothing while runs or fits are being compared.
