@@ -1,8 +1,10 @@
+import crc
 import ./crossing
 import ./piece
 import ./outline { Outline }
 import ./piece { Piece }
-import ./samples { Sketch, built, left }
+import ./samples { Sketch, built, crossover, left, oval }
+import ./screen { after, sample }
 
 fn picture_of(pieces: [Piece], name: Str = "Lap") -> Text {
   svg(Design { outline: Outline.section(name, pieces) })
@@ -86,4 +88,73 @@ test "a name in a wide script isn't cut off" {
   expect line.contains("text-anchor='start'")
   right_edge = figure(picture, `viewBox="`, 0) + figure(picture, `viewBox="`, 2)
   expect figure(line, "x='", 0) + F64(count) * figure(picture, `font-size="`, 0) <= right_edge
+}
+
+// A badge as the picture has it. `line_to` is the far end of its line, if it has one.
+data Seen { text: Text, center: Point, radius: F64, line_to: Point? }
+
+fn point_in(tag: Str, x: Str, y: Str) -> Point {
+  Point { x: figure(tag, " {x}='", 0), y: figure(tag, " {y}='", 0) }
+}
+
+// Returns them in the order that they're drawn.
+fn badges_in(picture: Str) -> List<Seen> {
+  lines = picture.split_text("<line").list()
+  picture.split_text("<circle").list()[1..].map(tag => {
+    center = point_in(tag, "cx", "cy")
+    (_, some(text)) = tag.cut_text("</text>").0.cut_last('>') else panic("it has a label")
+    line = lines[1..].first_where(each => point_in(each, "x1", "y1") == center)
+    Seen {
+      text,
+      center,
+      radius: figure(tag, " r='", 0),
+      line_to: line.map(own => point_in(own, "x2", "y2")),
+    }
+  })
+}
+
+fn named(badges: [Seen], text: Str) -> Seen {
+  badges.first_where(seen => seen.text == text) else panic("there's no {text}")
+}
+
+fn distance(one: Point, other: Point) -> F64 { (one.x - other.x).hypot(one.y - other.y) }
+
+// The figures have one decimal, so this is far less than any real overlap.
+const float_error = 0.000001
+
+fn Seen.overlaps(self, center: Point) -> Bool {
+  distance(@center, center) < 2.0 * @radius - float_error
+}
+
+fn are_apart(badges: [Seen]) -> Bool {
+  badges.all(one => badges.count(other => other.overlaps(one.center)) == 1)
+}
+
+test "a passing place on the start line has a line to it" {
+  picture = picture_of(oval)
+  (badges, start) = (badges_in(picture), Point { x: -20.0, y: 0.0 })
+  expect named(badges, "S›").center == start
+  expect named(badges, "P2").center == Point { x: -380.0, y: -40.0 }
+  expect named(badges, "P1").line_to == start and are_apart(badges)
+  expect picture.contains("1,485 m in 40.4 s, 2 passing places")
+  expect picture.contains("P1: pass at 0 m")
+}
+
+test "of two passing places on a bridge, the second moves" {
+  (badges, bridge) = (badges_in(picture_of(crossover(true))), Point { x: -320.0, y: -160.0 })
+  expect named(badges, "P1").center == bridge and named(badges, "P2").line_to == bridge
+  expect are_apart(badges)
+}
+
+test "two passing places on an X both move" {
+  badges = badges_in(picture_of(crossover(false)))
+  clashes = badges.filter(seen => seen.text == "X").map(seen => seen.center)
+  expect clashes.map(at => "{at.x} {at.y}").sorted() == ["-320 -160", "-320 0", "-480 0"]
+  expect named(badges, each("P1", "P2")).line_to == Point { x: -320.0, y: -160.0 }
+  expect are_apart(badges)
+}
+
+test "the sample's screen and picture, where no mark gives way, keep every byte" {
+  expect crc.crc32(0, after(sample(), "").frame.text()) == 3570528666
+  expect crc.crc32(0, svg(sample())) == 2250714470
 }

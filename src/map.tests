@@ -1,5 +1,5 @@
 import ./piece { Piece }
-import ./samples { Sketch, built, left }
+import ./samples { Sketch, built, crossover, left, oval }
 
 fn drawn(pieces: [Piece], selected: [(Size, Size)] = []) -> Frame {
   var frame = Frame.new((36, 8))
@@ -58,4 +58,41 @@ test "every clash has an X on it, however small the map" (sketch: Sketch, width:
   }
 
   expect frame.text().contains("X") == survey.crossings.has(:clash)
+}
+
+// Returns the column and the row of each cell that shows one of these symbols, in reading order.
+fn cells_with(frame: Frame, symbols: Str) -> List<(Int, Int)> {
+  var cells = List<(Int, Int)>()
+  for row, line in frame.text().lines() {
+    for column, symbol in line.char_list() {
+      if symbols.contains("{symbol}") { cells.push((column, row)) }
+    }
+  }
+
+  cells
+}
+
+fn are_neighbors(one: (Int, Int), other: (Int, Int)) -> Bool {
+  max((one.0 - other.0).abs(), (one.1 - other.1).abs()) == 1
+}
+
+// The map as it is on a terminal of 80 by 24.
+fn usual_map(pieces: [Piece]) -> Frame {
+  var frame = Frame.new((41, 12))
+  draw(edit frame, Survey.of(pieces, :touring, :standing), [])
+  frame
+}
+
+test "a passing place on the start line is shown next to the start" {
+  frame = usual_map(oval)
+  [start] = cells_with(frame, "S") else panic("there's one start")
+  passes = cells_with(frame, "P")
+  expect passes.size == 2 and passes.count(cell => are_neighbors(cell, start)) == 1
+}
+
+test "two passing places at a crossing are both shown" {
+  has_bridge = each(true, false)
+  frame = usual_map(crossover(has_bridge))
+  expect cells_with(frame, "S") == [(36, 7)] and cells_with(frame, "P").size == 4
+  if not has_bridge { expect cells_with(frame, "X") == [(23, 3), (17, 7), (23, 7)] }
 }

@@ -19,3 +19,29 @@ pub fn built(sketch: [ShortPiece]) -> List<Piece> {
 
 // Pieces of any size, so that a straight can be long enough for top speed.
 pub type Track = List<Piece> where it.size <= 10
+
+// Its first passing place is on the start line.
+pub const oval: List<Piece> = [:straight(4), left, left, :straight(17), left, left, :straight(13)]
+
+// Its first two passing places are where the road crosses itself.
+pub fn crossover(has_bridge: Bool) -> List<Piece> {
+  medium = Piece.bend(:left, :medium)
+  up: Piece = if has_bridge { :ramp(:up, 5) } else { :straight(5) }
+  down: Piece = if has_bridge { :ramp(:down, 5) } else { :straight(5) }
+  [
+    :bend(:left, :fast),
+    medium,
+    :straight(12),
+    left,
+    up,
+    :bend(:left, :sweeping),
+    left,
+    :straight(11),
+    medium,
+    :straight(11),
+    medium,
+    down,
+    medium,
+    :straight(20),
+  ]
+}
