@@ -3,7 +3,7 @@ import ./crossing
 import ./piece
 import ./outline { Outline }
 import ./piece { Piece }
-import ./samples { Sketch, built, crossover, left, oval }
+import ./samples { Sketch, Tangle, built, crossover, laps, left, oval }
 import ./screen { after, sample }
 
 fn picture_of(pieces: [Piece], name: Str = "Lap") -> Text {
@@ -157,4 +157,66 @@ test "two passing places on an X both move" {
 test "the sample's screen and picture, where no mark gives way, keep every byte" {
   expect crc.crc32(0, after(sample(), "").frame.text()) == 3570528666
   expect crc.crc32(0, svg(sample())) == 2250714470
+}
+
+// Returns the name and the true place of each badge that may move, with the first to give way last.
+fn true_places(survey: Survey) -> List<(Text, Point)> {
+  var places: List<(Text, Point)> = [("S›", as_written(survey.line[0]))]
+  for index, zone in survey.passing_places() {
+    places.push(("P{index + 1}", as_written(survey.line[zone.first])))
+  }
+
+  places
+}
+
+fn as_written(point: Point) -> Point {
+  point_in(" x='{point.x.to_fixed(1)}' y='{(0.0 - point.y).to_fixed(1)}'", "x", "y")
+}
+
+fn Seen.is_inside(self, picture: Str) -> Bool {
+  box = List.filled_by(4, at => figure(picture, `viewBox="`, at))
+  box[0] + @radius <= @center.x <= box[0] + box[2] - @radius
+    and box[1] + @radius <= @center.y <= box[1] + box[3] - @radius
+}
+
+// Looks for a plainly empty spot, one and a half badges to either side, above or below.
+fn Seen.has_room(self, others: [Point]) -> Bool {
+  [(3.0, 0.0), (-3.0, 0.0), (0.0, 3.0), (0.0, -3.0)].any(((x, y)) => {
+    spot = Point { x: @center.x + x * @radius, y: @center.y + y * @radius }
+    others.all(other => distance(other, spot) > 2.1 * @radius)
+  })
+}
+
+fn check_badges(pieces: [Piece]) {
+  (survey, picture) = (Survey.of(pieces, :touring, :standing), picture_of(pieces))
+  (badges, places) = (badges_in(picture), true_places(survey))
+  var ahead = badges.filter(seen => seen.text == "X")
+  expect ahead.map(seen => seen.center)
+    == survey.squares_with(:clash).map(square => as_written(center_of(square)))
+  for (text, home) in places {
+    seen = named(badges, text)
+    must_give_way = ahead.any(other => other.overlaps(home))
+    if seen.center != home {
+      expect must_give_way and seen.line_to == home and seen.is_inside(picture)
+      expect distance(seen.center, home) < 5.1 * seen.radius
+      expect badges.count(other => other.overlaps(seen.center)) == 1
+    } else if must_give_way {
+      expect not seen.has_room(badges.map(other => other.center) + places.map(other => other.1))
+      beneath = badges[..badges.find(seen) else panic("it came from there")]
+      expect not beneath.any(other => other.overlaps(home) and ahead.has(other))
+    }
+
+    ahead.push(seen)
+  }
+
+  expect picture.count("<line")
+    == places.count(((text, home)) => named(badges, text).center != home)
+}
+
+test "a badge moves clear exactly when it must give way and has room" (tangle: Tangle) {
+  check_badges(tangle.pieces())
+}
+
+test "badges give way on the start line and at crossings, until they run out of room" {
+  check_badges(each(oval, crossover(true), crossover(false), laps(3), laps(30)))
 }

@@ -1,5 +1,5 @@
 import ./piece { Piece }
-import ./samples { Sketch, built, crossover, left, oval }
+import ./samples { Sketch, Tangle, built, crossover, laps, left, oval }
 
 fn drawn(pieces: [Piece], selected: [(Size, Size)] = []) -> Frame {
   var frame = Frame.new((36, 8))
@@ -95,4 +95,75 @@ test "two passing places at a crossing are both shown" {
   frame = usual_map(crossover(has_bridge))
   expect cells_with(frame, "S") == [(36, 7)] and cells_with(frame, "P").size == 4
   if not has_bridge { expect cells_with(frame, "X") == [(23, 3), (17, 7), (23, 7)] }
+}
+
+fn Projection.true_cell(self, point: Point) -> (Int, Int) {
+  (x, y) = @dot(point)
+  (x / 2, y / 4)
+}
+
+fn check_marks(pieces: [Piece], columns: Int, rows: Int) {
+  survey = Survey.of(pieces, :touring, :standing)
+  var frame = Frame.new((columns, rows))
+  draw(edit frame, survey, [])
+  projection = Projection.new(survey, columns, rows)
+  marked = cells_with(frame, "SPX→↑←↓")
+  free = List
+    .filled_by(columns * rows, at => (at % columns, at / columns))
+    .filter(cell => not marked.has(cell))
+
+  clashes = survey.squares_with(:clash).map(square => projection.true_cell(center_of(square)))
+  expect Set.of(cells_with(frame, "X")) == Set.of(clashes)
+
+  start = projection.true_cell(survey.line[0])
+  check_giving_way([start], clashes, cells_with(frame, "S"), free)
+
+  var ahead = clashes + [start]
+  end = projection.true_cell(survey.line[survey.steps.size])
+  if not survey.is_closed and not ahead.has(end) {
+    expect cells_with(frame, "→↑←↓") == [end]
+    ahead.push(end)
+  }
+
+  passes = survey.passing_places().map(zone => projection.true_cell(survey.line[zone.first]))
+  check_giving_way(passes, ahead, cells_with(frame, "P"), free)
+}
+
+// Marks of one kind belong in `homes`, and give way to each other and to the cells in `ahead`.
+fn check_giving_way(
+  homes: [(Int, Int)],
+  ahead: [(Int, Int)],
+  shown: [(Int, Int)],
+  free: [(Int, Int)],
+) {
+  var crowded_out = List<(Int, Int)>()
+  for at, home in homes {
+    if ahead.has(home) or homes[..at].has(home) {
+      crowded_out.push(home)
+    } else {
+      expect shown.has(home)
+    }
+  }
+
+  moved = shown.filter(cell => ahead.has(cell) or not homes.has(cell))
+  expect moved.all(cell => crowded_out.any(home => are_neighbors(home, cell)))
+
+  with_room = crowded_out.filter(home => free.any(cell => are_neighbors(home, cell)))
+  expect with_room.size <= moved.size <= crowded_out.size
+  for home in with_room {
+    expect moved.count(cell => are_neighbors(home, cell)) >= with_room.count(other => other == home)
+  }
+}
+
+test "the start and every passing place are shown wherever there's room" (
+  tangle: Tangle,
+  width: u8,
+  height: u8,
+) {
+  check_marks(tangle.pieces(), width % 60 + 1, height % 20 + 1)
+}
+
+test "marks give way on the start line and at crossings, until they run out of room" {
+  (columns, rows) = each((41, 12), (6, 3), (1, 1))
+  check_marks(each(oval, crossover(true), crossover(false), laps(3), laps(12)), columns, rows)
 }

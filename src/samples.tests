@@ -1,5 +1,5 @@
 // Tracks for tests.
-import ./piece { Curve, Piece, Side, Slope }
+import ./piece { Curve, Length, Piece, Side, Slope }
 
 pub const left = Piece.bend(:left, :tight)
 pub const right = Piece.bend(:right, :tight)
@@ -45,3 +45,24 @@ pub fn crossover(has_bridge: Bool) -> List<Piece> {
     :straight(20),
   ]
 }
+
+// Long runs into tight bends make passing places. Going round again crowds the marks together.
+pub data Corner { run: Length, side: Side, slope: Slope? }
+pub type Corners = List<Corner> where 1 <= it.size <= 8
+pub type Repeats = Int where 1 <= it <= 16
+pub data Tangle { corners: Corners, repeats: Repeats }
+
+pub fn Tangle.pieces(self) -> List<Piece> {
+  once = @corners.flat_map(corner => [
+    if corner.slope is some(slope) {
+      Piece.ramp(slope, corner.run)
+    } else {
+      Piece.straight(corner.run)
+    },
+    Piece.bend(corner.side, :tight),
+  ])
+  List.filled(@repeats, once).flatten()
+}
+
+// Laps of one oval, with an X on the start and on every passing place.
+pub fn laps(count: Size) -> List<Piece> { List.filled(count, oval).flatten() }
