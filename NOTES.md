@@ -18,6 +18,7 @@ None.
 12. If any fit exists, I'm offered one.
 13. A closed circuit's lap is the same whichever start is chosen.
 14. A standing start gives the answers that I got before there was a choice of start.
+15. I can see the start and every passing place wherever there's room, and none of them hides an X.
 
 ## Other rules
 - A square of the grid is 40 m, a ramp rises 3 m in each square, and a crossing needs 6 m of headroom. Every bend is a right angle.
@@ -46,6 +47,7 @@ None.
 - The cars' figures are made up, and are in src/speed.stet. Slopes change braking and acceleration, and cornering doesn't reduce either.
 - A likely passing place is a braking zone that follows at least 200 m at full throttle and sheds at least 30% of the speed, going by the km/h that are shown. The stop at the end of an open track isn't one.
 - A bend only interrupts full throttle where the tires' limit holds the car's speed steady. The kart takes fast and sweeping bends flat out, so they count toward its run, and are green.
+- A mark that moves never pushes out one that needn't. The start gets the first choice of room, and then the passing places in their order. On the map, it covers a B or an = only if no cell around it is without a mark. An X or the start still covers the arrow at an open road's end, and Xs may overlap each other.
 - An export saves the design first, and is refused if NAME.svg is the design's own file or a link. An open track can be exported, and its picture says that it's open. The picture names only the outermost sections.
 - A new file isn't created until the first change. If a save fails, or finds that something else has changed the file, a warning stays on the screen and the save is tried again.
 - While "Not saved" is showing, there's something to save, even if the edit has since been undone. So that window still writes a spare if its last save fails.

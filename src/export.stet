@@ -1,6 +1,7 @@
 // Draws the track as an SVG picture, with its likely passing places numbered. One unit is a meter.
 import markup
 import unicode
+import ./badges
 import ./design { Design }
 import ./outline { pieces_in }
 import ./pose
@@ -177,18 +178,38 @@ fn name_beside(survey: Survey, step: Size, name: Str, letter: F64) -> Html {
   label(Point { x: from.x + left_x * reach, y: from.y + left_y * reach }, name, ink, anchor)
 }
 
-// Clashes come last, so that nothing hides one.
+// Later shapes cover earlier ones. Lines go under every badge, and a stuck badge goes under those
+// that it should have given way to.
 fn marks(survey: Survey, letter: F64) -> List<Html> {
-  var badges: List<Html> = [badge(survey.line[0], "S›", ink, letter)]
-  for index, zone in survey.passing_places() {
-    badges.push(badge(survey.line[zone.first], "P{index + 1}", pass_color, letter))
+  clashes = survey.squares_with(:clash).map(square => center_of(square))
+  homes = [survey.line[0]] + survey.passing_places().map(zone => survey.line[zone.first])
+  placements = badges.place(clashes, homes, letter, spot => is_inside(survey, spot, letter))
+
+  var lines = List<Html>(), stuck = List<Html>(), clear = List<Html>()
+  for index, home in homes {
+    (text, color): (Text, Str) = if index == 0 { ("S›", ink) } else { ("P{index}", pass_color) }
+    match placements[index] {
+      :in_place => clear.push(badge(home, text, color, letter))
+      :stuck => stuck.push(badge(home, text, color, letter))
+      :moved(spot) => {
+        lines.push(thin_line(spot, home, color, letter))
+        clear.push(badge(spot, text, color, letter))
+      }
+    }
   }
 
-  for square in survey.squares_with(:clash) {
-    badges.push(badge(center_of(square), "X", clash_color, letter))
-  }
+  lines + stuck.reversed() + clear + clashes.map(point => badge(point, "X", clash_color, letter))
+}
 
-  badges
+// A badge may go into the margin, but not as far as the picture's edge or its caption.
+fn is_inside(survey: Survey, center: Point, letter: F64) -> Bool {
+  (low, high, room) = (survey.southwest, survey.northeast, (margin - line_height) * letter)
+  low.x - room <= center.x <= high.x + room and low.y - room <= center.y <= high.y + room
+}
+
+fn thin_line(from: Point, to: Point, color: Str, letter: F64) -> Html {
+  ((x1, y1), (x2, y2)) = (place(from), place(to))
+  "<line x1='{x1}' y1='{y1}' x2='{x2}' y2='{y2}' stroke='{color}' stroke-width='{number(letter / 6.0)}'/>"
 }
 
 fn badge(point: Point, text: Str, color: Str, letter: F64) -> Html {

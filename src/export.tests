@@ -159,7 +159,7 @@ test "the sample's screen and picture, where no mark gives way, keep every byte"
   expect crc.crc32(0, svg(sample())) == 2250714470
 }
 
-// Returns the name and the true place of each badge that may move, with the first to give way last.
+// Returns the name and the true place of each badge that may move. Later ones give way.
 fn true_places(survey: Survey) -> List<(Text, Point)> {
   var places: List<(Text, Point)> = [("S›", as_written(survey.line[0]))]
   for index, zone in survey.passing_places() {

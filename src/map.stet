@@ -106,34 +106,69 @@ fn road_cells(survey: Survey, selected: [(Size, Size)], projection: Projection) 
   cells
 }
 
-// Later marks cover earlier ones. Clashes come last, so that nothing hides one.
+// A cell's column and row.
+type Position = (Int, Int)
+
+fn Projection.position(self, point: Point) -> Position {
+  (x, y) = @dot(point)
+  (x / 2, y / 4)
+}
+
+// Returns the cells around one that are on the map, nearest first.
+fn Projection.around(self, home: Position) -> List<Position> {
+  [(-1, 0), (1, 0), (0, -1), (0, 1), (-1, -1), (1, -1), (-1, 1), (1, 1)]
+    .map(((across, down)) => (home.0 + across, home.1 + down))
+    .filter(((column, row)) => 0 <= column < @width / 2 and 0 <= row < @height / 4)
+}
+
 fn draw_marks(edit frame: Frame, survey: Survey, projection: Projection) {
-  for zone in survey.zones {
-    put_mark(edit frame, projection, survey.line[zone.first], :brake)
+  end: Position? = if survey.is_closed {
+    none
+  } else {
+    projection.position(survey.line[survey.steps.size])
   }
 
-  for square in survey.squares_with(:bridge) {
-    put_mark(edit frame, projection, center_of(square), :bridge)
-  }
-
-  for zone in survey.passing_places() {
-    put_mark(edit frame, projection, survey.line[zone.first], :pass)
-  }
-
-  if not survey.is_closed {
-    (x, y) = projection.dot(survey.line[survey.steps.size])
-    frame.put(x / 2, y / 4, arrow(survey.end.heading), Style { bold: true })
-  }
-
-  put_mark(edit frame, projection, survey.line[0], :start)
-  for square in survey.squares_with(:clash) {
-    put_mark(edit frame, projection, center_of(square), :clash)
+  marks = place_marks(survey, projection, end)
+  for (column, row), mark in marks { frame.put(column, row, mark.symbol, mark.style) }
+  if end is some(at) and may_cover(marks.get(at)) {
+    frame.put(at.0, at.1, arrow(survey.end.heading), Style { bold: true })
   }
 }
 
-fn put_mark(edit frame: Frame, projection: Projection, point: Point, mark: Mark) {
-  (x, y) = projection.dot(point)
-  frame.put(x / 2, y / 4, mark.symbol, mark.style)
+fn may_cover(mark: Mark?) -> Bool { mark is none | some(:brake) | some(:bridge) }
+
+// `end` is where an open road has its arrow.
+fn place_marks(survey: Survey, projection: Projection, end: Position?) -> Map<Position, Mark> {
+  var marks = Map<Position, Mark>()
+  for zone in survey.zones { marks[projection.position(survey.line[zone.first])] = :brake }
+  for square in survey.squares_with(:bridge) {
+    marks[projection.position(center_of(square))] = :bridge
+  }
+
+  for square in survey.squares_with(:clash) {
+    marks[projection.position(center_of(square))] = :clash
+  }
+
+  var giving_way = List<(Position, Mark)>()
+  start = projection.position(survey.line[0])
+  if may_cover(marks.get(start)) { marks[start] = :start } else { giving_way.push((start, :start)) }
+  for zone in survey.passing_places() {
+    home = projection.position(survey.line[zone.first])
+    if home != end and may_cover(marks.get(home)) {
+      marks[home] = :pass
+    } else {
+      giving_way.push((home, :pass))
+    }
+  }
+
+  // These move last, so that none takes the cell of a mark that needn't move. An empty cell is
+  // better than a B's or an ='s.
+  for (home, mark) in giving_way {
+    room = projection.around(home).filter(at => at != end and may_cover(marks.get(at)))
+    if room.min_by(at => marks.has(at)) is some(best) { marks[best] = mark }
+  }
+
+  marks
 }
 
 pub fn legend() -> List<tui.Run> {
