@@ -132,6 +132,26 @@ test "an export is refused whatever name the design has for the picture's file" 
   expect DesignFile.open("track.svg").design.pieces() == [:straight(2)]
 }
 
+test "a picture doesn't take the place of another design, but does of any other file" {
+  run_as_written()
+  Env.arguments = ["track.svg"]
+  Stdin.after(1s, "slq")
+  expect main() == 0
+  other = Fs.files["track.svg"]
+
+  Env.arguments = ["track.json"]
+  Stdin.after(1s, "se")
+  Stdin.after(2s, "q")
+  expect main() == 0 and Fs.files["track.svg"] == other and saved_pieces() == [:straight(2)]
+  expect Stdout.out.contains("Not exported: the picture would replace another design")
+
+  io.save("track.svg", each("hello", ""))
+  Stdin.after(1s, "e")
+  Stdin.after(2s, "q")
+  expect main() == 0 and Stdout.out.contains("Exported track.svg")
+  expect Fs.files["track.svg"].starts_with("<svg")
+}
+
 test "only a final .json is taken off a picture's name" {
   run_as_written()
   (name, picture) = each(
