@@ -82,6 +82,65 @@ test "a picture replaces an earlier one, but not a link" {
   expect Fs.files["track.svg"] == export.svg(straight(1).value)
 }
 
+// The program also opens files that it didn't write this way.
+table Spelling | before: Str | after: Str {
+  as_saved     | ""          | ""
+  padded       | " \r\n\t"   | "\n\n"
+  marked       | "\u{feff}"  | ""
+  doubled      | "\{}"       | ""
+  spoiled      | ""          | "x"
+  tagged       | "<svg>"     | "</svg>"
+}
+
+fn opens(path: Path) -> Bool {
+  _ = DesignFile.open(path) catch _ { return false }
+  true
+}
+
+fn try_exporting(name: Str) -> Bool {
+  _ = DesignFile.open("./{name}.json").export(straight(1).value) catch _ { return false }
+  true
+}
+
+test "an export replaces a file exactly when it doesn't open as a design" (
+  car: Car,
+  section: Text,
+  sketch: Sketch,
+  spelling: Spelling,
+  is_bare: Bool,
+) {
+  run_as_written()
+  name = "track"
+  design = Design { car, outline: Outline.section(section, built(sketch)) }
+  contents = spelling.before + (if is_bare { `{}` } else { design.to_json() }) + spelling.after
+  io.save("./{name}.svg", contents)
+  is_design = opens("./{name}.svg")
+  expect try_exporting(name) == not is_design
+  expect (Fs.files["{name}.svg"] == contents) == is_design and Fs.files.size == 1
+}
+
+test "an export leaves a file that it can't read, which may be a design, or may not write" {
+  run_as_written()
+  name = "track"
+  io.save("./{name}.svg", "private")
+  file_details.chmod("./{name}.svg", each(0o200, 0o400))
+  expect not try_exporting(name) and Fs.files["{name}.svg"] == "private" and Fs.files.size == 1
+}
+
+test "a design that another window saves during an export is kept" {
+  name = "track"
+  other = DesignFile.open("./{name}.svg")
+  simulate(() => {
+    done = tasks.map([true, false], is_export => if is_export {
+      try_exporting(name)
+    } else {
+      try_saving(other, 2) catch _ { false }
+    })
+
+    if done[1] { expect Fs.files["{name}.svg"] == straight(2).to_json() }
+  })
+}
+
 const sample: [u8] = embed "../samples/ridge.json"
 
 test "the sample is a closed circuit with a bridge" {
