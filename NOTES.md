@@ -19,6 +19,7 @@ None.
 13. A closed circuit's lap is the same whichever start is chosen.
 14. A standing start gives the answers that I got before there was a choice of start.
 15. I can see the start and every passing place wherever there's room, and none of them hides an X.
+16. An export never replaces a design.
 
 ## Other rules
 - A square of the grid is 40 m, a ramp rises 3 m in each square, and a crossing needs 6 m of headroom. Every bend is a right angle.
@@ -48,11 +49,11 @@ None.
 - A likely passing place is a braking zone that follows at least 200 m at full throttle and sheds at least 30% of the speed, going by the km/h that are shown. The stop at the end of an open track isn't one.
 - A bend only interrupts full throttle where the tires' limit holds the car's speed steady. The kart takes fast and sweeping bends flat out, so they count toward its run, and are green.
 - A mark that moves never pushes out one that needn't. The start gets the first choice of room, and then the passing places in their order. On the map, it covers a B or an = only if no cell around it is without a mark. An X or the start still covers the arrow at an open road's end, and Xs may overlap each other.
-- An export saves the design first, and is refused if NAME.svg is the design's own file or a link. An open track can be exported, and its picture says that it's open. The picture names only the outermost sections.
+- An export saves the design first, and is refused if NAME.svg is the design's own file, another design or a link. So it is if that file can't be read, since it may be a design. A picture that's already the same keeps its date. An open track can be exported, and its picture says that it's open. The picture names only the outermost sections.
 - A new file isn't created until the first change. If a save fails, or finds that something else has changed the file, a warning stays on the screen and the save is tried again.
 - While "Not saved" is showing, there's something to save, even if the edit has since been undone. So that window still writes a spare if its last save fails.
 - A file has changed if its bytes have. So a window that saved writes a spare at the end even if another window only carried on from its design.
-- A save fails as busy if another window is stuck halfway through its own. It waits 150 ms for that while editing, and 2.5 s at the end.
+- A save fails as busy if another window is stuck halfway through its own. It waits 150 ms for that while editing, and 2.5 s at the end. An export waits 2 s for a window that's writing NAME.svg.
 - A spare's name is taken if anything is there, even a link that leads nowhere. A NAME of over 200 bytes may be too long for a spare, and the design is then printed.
 - The signals that the program catches are SIGHUP, SIGINT, SIGQUIT and SIGTERM. After one, it has 5 s to finish, even if it was already making its last save. An export isn't interrupted, so one that outlasts that time, as it can on 30,000 pieces, leaves none for a spare.
 - A link in the working folder that leads out of it can't be opened as a design if the link's name ends in .svg or .unsaved.json.

@@ -24,6 +24,9 @@ const save_delay = 300ms
 const wait_while_editing = save_delay / 2
 const wait_at_end = time_to_stop / 2
 
+// An export isn't tried again, so it waits longer for its turn, though the screen stands still.
+const wait_to_export = 2s
+
 data State { app: App, file: DesignFile }
 
 fn State.needs_saving(self) -> Bool { @file.needs_saving(@app.editor.design) }
@@ -46,7 +49,7 @@ fn export_if_asked(edit state: State) {
   // Until the design's file exists, the export can't tell whether it's the picture's by another
   // name.
   if state.needs_saving() { state.save() }
-  state.app.notice = ("Exported {state.file.export(state.app.editor.design.value)}") catch e {
+  state.app.notice = ("Exported {state.file.export(state.app.editor.design.value, wait_to_export)}") catch e {
     "Not exported: {e}"
   }
 }

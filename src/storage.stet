@@ -8,6 +8,7 @@ import ./export
 pub table Problem      | message: LogLine {
   changed_by_other     | "something else has changed the file"
   would_replace_design | "the picture would replace the design's own file"
+  would_replace_other  | "the picture would replace another design"
 }
 
 pub Problem is Shown {
@@ -102,8 +103,8 @@ pub fn DesignFile.save_spare(self, design: Design) -> Text {
   }
 }
 
-// Writes NAME.svg in the working folder. Returns the picture's name.
-pub fn DesignFile.export(self, design: Design) -> Text {
+// Writes NAME.svg in the working folder. Returns the picture's name. `wait` is as for a save.
+pub fn DesignFile.export(self, design: Design, wait: Duration = forever) -> Text {
   name = @name() + ".svg"
   picture: Path = "./{name}"
 
@@ -112,6 +113,18 @@ pub fn DesignFile.export(self, design: Design) -> Text {
     fail Problem.would_replace_design
   }
 
-  io.save(picture, export.svg(design))
+  drawing = export.svg(design)
+
+  // The file is looked at as it's replaced, since a design may be saved there during the drawing.
+  io.update(picture, wait: wait, found => {
+    if found is some(there) and is_design(there) { fail Problem.would_replace_other }
+    copy drawing.bytes
+  })
+
   name
+}
+
+fn is_design(bytes: [u8]) -> Bool {
+  _ = json.decode_saved<Design>(bytes) catch _ { return false }
+  true
 }
