@@ -118,6 +118,43 @@ fn end_with_a_pipe_for_a_file() {
   edit_design("piped.unsaved.json", [("", "straight 80 m")])
 }
 
+// Returns a design with 30,000 pieces, whose picture takes longer to draw than a signal allows.
+fn huge_design() -> Text {
+  straight = `{"depth":0,"entry":{"piece":{"straight":50}}}`
+  left = `{"depth":0,"entry":{"piece":{"bend":["left","tight"]}}}`
+  rows = List.filled(7500, "{straight},{left},{straight},{left.replace("left", "right")}").join(",")
+  `{"outline":{"rows":[` + rows + "]}}"
+}
+
+fn signal_during_export() {
+  io.save("work/big.json", huge_design())
+  io.save("work/big.svg", "earlier")
+  names = io.list_names("work")
+  child = start_editing("big.json", [])
+  terminal = terminal_of(child)
+  io.save("work/big.json", "junk")
+  terminal.add("v".bytes)
+  var screen = tui.Pane.new(80, 24, 0)
+  wait_for(terminal, edit screen, "Not saved")
+
+  terminal.add("e".bytes)
+  _ = tasks.sleep(500ms)
+  if Exec.signal(child, :term, false) is not :done { panic("it couldn't be signaled") }
+  wait_for(terminal, edit screen, "big.unsaved.json")
+  if not exec.wait_for_end(child) is :killed(15) { panic("it didn't end by the signal") }
+
+  spare = io.read_text("work/big.unsaved.json")
+  if spare.count(`"piece"`) != 30_000 or not spare.contains("formula") {
+    panic("the spare lacks some work")
+  }
+
+  io.remove("work/big.unsaved.json")
+  picture = io.read_text("work/big.svg")
+  if picture != "earlier" and not picture.ends_with("</svg>\n") { panic("the picture is damaged") }
+  if io.read_text("work/big.json") != "junk" { panic("another's file was replaced") }
+  if io.list_names("work") != names { panic("a file was left behind") }
+}
+
 fn main() {
   track = "designs/track.json"
   io.make_folders("work/designs")
@@ -146,4 +183,5 @@ fn main() {
   edit_through_links()
   close_with_unsaved_work()
   end_with_a_pipe_for_a_file()
+  signal_during_export()
 }
