@@ -7,6 +7,7 @@ import server/scenarios {
   HostProcess, main_host, read_file, remove_file, set_disk_fault, start_command, wait, write_file,
 }
 import ./design { Design }
+import ./export
 import ./main
 import ./outline { Outline }
 import ./piece { Piece }
@@ -335,5 +336,24 @@ test "the work is kept whichever one call to the disk fails at the end" with sce
     expect calls_before_failure < most_calls or not unused.is_empty()
     expect is_kept(window, track([:straight(2), left]))
     expect exit_code == if closing_text(window) == "" { 0 } else { 1 }
+  })
+}
+
+test "a signal at any point in an export keeps the work, and leaves a whole picture"
+    with scenarios {
+  (ending, pause) = (each(Ending.hangup, :sigint, :sigquit, :sigterm), 100ms * each(0..12) + 10ms)
+  (name, design) = ("big", track([:straight(2), left]))
+  with_one_straight(() => {
+    write_file("{name}.svg", "earlier")
+    window = open("{name}.json")
+    press(window, "sl")
+    write_file("{name}.json", "junk")
+    set_disk_fault(:slow(100ms))
+    window.type_text("e")
+    wait(pause)
+    expect end(window, ending) == ending.failed_exit
+    expect design_in("{name}.unsaved.json") == design
+    expect read_file("{name}.svg") == "earlier" or read_file("{name}.svg") == export.svg(design)
+    expect file_names() == ["{name}.json", "{name}.svg", "{name}.unsaved.json", "t.json"]
   })
 }

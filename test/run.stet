@@ -7,6 +7,7 @@ import io
 import net
 import settings
 import tasks
+import unix { SignalKind }
 import extra/tui
 
 // Plays the program's output on `screen`, which is a terminal emulator, until that shows `text`.
@@ -14,6 +15,21 @@ fn wait_for(terminal: net.Conn, edit screen: tui.Pane, text: Str) {
   while not screen.frame(0).text().contains(text) {
     output = tasks.limit_waits(10s, () => terminal.next()) catch _ { none }
     _ = screen.push(output else panic("it didn't show {text}, but {screen.frame(0).text()}"))
+  }
+}
+
+// The program can't end while the terminal's buffer is full.
+fn read_to_end(terminal: net.Conn) -> List<u8> {
+  var output = List<u8>()
+  while tasks.limit_waits(10s, () => terminal.next()) is some(more) { output.extend(more) }
+  output
+}
+
+fn wait_for_save(file: Path, text: Str) {
+  began = Clock.monotonic()
+  while not io.read(file).contains(text) {
+    if Clock.monotonic() - began > 10s { panic("it didn't save {text}") }
+    _ = tasks.sleep(50ms)
   }
 }
 
@@ -51,9 +67,7 @@ fn edit_design(file: Str, steps: [(Str, Str)]) {
   child = start_editing(file, steps)
   terminal = terminal_of(child)
   terminal.add("q".bytes)
-
-  // Read to the end, since it can't end while the terminal's buffer is full.
-  while tasks.limit_waits(10s, () => terminal.next()) is not none {}
+  _ = read_to_end(terminal)
   if not exec.wait_for_end(child) is :exited(0) { panic("it didn't end cleanly") }
 }
 
@@ -126,22 +140,31 @@ fn huge_design() -> Text {
   `{"outline":{"rows":[` + rows + "]}}"
 }
 
-fn signal_during_export() {
+// Replaces the design's file before or after an edit is saved, presses a key, and sends a signal.
+fn signal_while_busy(key: Str, signal: SignalKind, is_saved_first: Bool) {
   io.save("work/big.json", huge_design())
   io.save("work/big.svg", "earlier")
   names = io.list_names("work")
   child = start_editing("big.json", [])
   terminal = terminal_of(child)
-  io.save("work/big.json", "junk")
+  if not is_saved_first { io.save("work/big.json", "junk") }
   terminal.add("v".bytes)
   var screen = tui.Pane.new(80, 24, 0)
-  wait_for(terminal, edit screen, "Not saved")
+  wait_for(terminal, edit screen, if is_saved_first { "formula" } else { "Not saved" })
+  if is_saved_first {
+    wait_for_save("work/big.json", "formula")
+    io.update("work/big.json", _ => copy "junk".bytes)
+  }
 
-  terminal.add("e".bytes)
+  terminal.add(key.bytes)
   _ = tasks.sleep(500ms)
-  if Exec.signal(child, :term, false) is not :done { panic("it couldn't be signaled") }
-  wait_for(terminal, edit screen, "big.unsaved.json")
-  if not exec.wait_for_end(child) is :killed(15) { panic("it didn't end by the signal") }
+  if Exec.signal(child, signal, false) is not :done { panic("it couldn't be signaled") }
+  if not read_to_end(terminal).contains("big.unsaved.json") {
+    panic("{signal.name} during {key} left no spare")
+  }
+
+  :killed(number) = exec.wait_for_end(child) else panic("it didn't end by a signal")
+  if 128 + number != signal.exit_code() { panic("it ended by another signal") }
 
   spare = io.read_text("work/big.unsaved.json")
   if spare.count(`"piece"`) != 30_000 or not spare.contains("formula") {
@@ -183,5 +206,9 @@ fn main() {
   edit_through_links()
   close_with_unsaved_work()
   end_with_a_pipe_for_a_file()
-  signal_during_export()
+  for signal in [SignalKind.hup, :int, :quit, :term] {
+    for is_saved_first in [false, true] { signal_while_busy("e", signal, is_saved_first) }
+  }
+
+  for search in ["c", "F"] { signal_while_busy(search, :term, false) }
 }
