@@ -44,6 +44,7 @@ fn start_editing(file: Str, steps: [(Str, Str)]) -> exec.Child {
   options = exec.Start {
     input: :terminal,
     output: :terminal,
+    error: :terminal,
     folder: "work",
     rows: 24,
     columns: 80,
@@ -140,8 +141,8 @@ fn huge_design() -> Text {
   `{"outline":{"rows":[` + rows + "]}}"
 }
 
-// Replaces the design's file before or after an edit is saved, presses a key, and sends a signal.
-fn signal_while_busy(key: Str, signal: SignalKind, is_saved_first: Bool) {
+// Replaces the design's file before or after an edit is saved, types keys, and sends a signal.
+fn signal_while_busy(keys: Str, signal: SignalKind, is_saved_first: Bool) {
   io.save("work/big.json", huge_design())
   io.save("work/big.svg", "earlier")
   names = io.list_names("work")
@@ -149,18 +150,20 @@ fn signal_while_busy(key: Str, signal: SignalKind, is_saved_first: Bool) {
   terminal = terminal_of(child)
   if not is_saved_first { io.save("work/big.json", "junk") }
   terminal.add("v".bytes)
-  var screen = tui.Pane.new(80, 24, 0)
-  wait_for(terminal, edit screen, if is_saved_first { "formula" } else { "Not saved" })
   if is_saved_first {
     wait_for_save("work/big.json", "formula")
     io.update("work/big.json", _ => copy "junk".bytes)
+  } else {
+    var screen = tui.Pane.new(80, 24, 0)
+    wait_for(terminal, edit screen, "Not saved")
   }
 
-  terminal.add(key.bytes)
+  terminal.add(keys.bytes)
   _ = tasks.sleep(500ms)
   if Exec.signal(child, signal, false) is not :done { panic("it couldn't be signaled") }
-  if not read_to_end(terminal).contains("big.unsaved.json") {
-    panic("{signal.name} during {key} left no spare")
+  output = read_to_end(terminal).utf8_lossy()
+  if not output.contains("big.unsaved.json") {
+    panic("{signal.name} during {keys} left no spare: {output.last_bytes(200)}")
   }
 
   :killed(number) = exec.wait_for_end(child) else panic("it didn't end by a signal")
@@ -210,5 +213,6 @@ fn main() {
     for is_saved_first in [false, true] { signal_while_busy("e", signal, is_saved_first) }
   }
 
+  signal_while_busy("e" + "v".repeat(30), :term, false)
   for search in ["c", "F"] { signal_while_busy(search, :term, false) }
 }
