@@ -20,6 +20,7 @@ None.
 14. A standing start gives the answers that I got before there was a choice of start.
 15. I can see the start and every passing place wherever there's room, and none of them hides an X.
 16. An export never replaces a design.
+17. A signal during an export loses none of my work.
 
 ## Other rules
 - A square of the grid is 40 m, a ramp rises 3 m in each square, and a crossing needs 6 m of headroom. Every bend is a right angle.
@@ -55,5 +56,5 @@ None.
 - A file has changed if its bytes have. So a window that saved writes a spare at the end even if another window only carried on from its design.
 - A save fails as busy if another window is stuck halfway through its own. It waits 150 ms for that while editing, and 2.5 s at the end. An export waits 2 s for a window that's writing NAME.svg.
 - A spare's name is taken if anything is there, even a link that leads nowhere. A NAME of over 200 bytes may be too long for a spare, and the design is then printed.
-- The signals that the program catches are SIGHUP, SIGINT, SIGQUIT and SIGTERM. After one, it has 5 s to finish, even if it was already making its last save. An export isn't interrupted, so one that outlasts that time, as it can on 30,000 pieces, leaves none for a spare.
+- The signals that the program catches are SIGHUP, SIGINT, SIGQUIT and SIGTERM. After one, it has 5 s to finish, even if it was already making its last save. An export that's under way is given up, and any earlier picture stays as it was. Keys that are still waiting behind the export are dropped.
 - A link in the working folder that leads out of it can't be opened as a design if the link's name ends in .svg or .unsaved.json.

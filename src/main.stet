@@ -3,6 +3,7 @@ import cli
 import io
 import screen_io { ScreenIo }
 import sockets
+import tasks
 import terminal
 import extra/term_ui as ui
 import ./app { App }
@@ -52,6 +53,9 @@ fn export_if_asked(edit state: State) {
   state.app.notice = ("Exported {state.file.export(state.app.editor.design.value, wait_to_export)}") catch e {
     "Not exported: {e}"
   }
+
+  // After a signal, the keys that were typed behind the export could use up the time to stop.
+  if tasks.is_canceled() { ui.quit() }
 }
 
 // Takes over the terminal, runs the view until it ends, and then puts the terminal back.

@@ -1,4 +1,5 @@
 // Keeps a design in its file or else in a spare, and writes its picture.
+import cores
 import file_details
 import io
 import json
@@ -113,7 +114,9 @@ pub fn DesignFile.export(self, design: Design, wait: Duration = forever) -> Text
     fail Problem.would_replace_design
   }
 
-  drawing = export.svg(design)
+  // Drawing can take longer than a signal leaves for the last save, so a signal gives it up.
+  drawing =
+    cores.compute(() => Frozen.of(export.svg(design))) else fail io.error(picture, :canceled)
 
   // The file is looked at as it's replaced, since a design may be saved there during the drawing.
   io.update(picture, wait: wait, found => {
