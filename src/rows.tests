@@ -1,8 +1,11 @@
 // What a piece's row in the sequence says, however deep it is.
+import extra/term_ui as ui
 import ./design { Design }
 import ./outline { Outline }
 import ./piece { Piece }
+import ./samples { Track }
 import ./screen { Outcome, after }
+import ./speed { km_per_hour }
 
 fn nested(pieces: [Piece], depth: Size, is_locked: Bool) -> Design {
   var outline = Outline.of(pieces)
@@ -69,4 +72,42 @@ test "a lock and an X don't cut a row short" {
   list = after(nested(pieces, depth, true), end_key).rows().join("\n").trim_end()
   expect list.ends_with("\n{last}")
   expect list.words().list().join(" ").contains("sweeping right * X 0→153")
+}
+
+// Selects the last piece, and reads all that its row says.
+fn check_last_row(pieces: [Piece], depth: Size, is_locked: Bool) {
+  outcome = after(nested(pieces, depth, is_locked), end_key)
+  (survey, last) = (outcome.app.editor.survey, pieces.size - 1)
+  (first, end) = survey.steps_of(last, last + 1)
+  speeds = survey.squared_speeds.map(squared => km_per_hour(squared))
+
+  var expected = pieces[last].label()
+  if is_locked { expected += " *" }
+  if survey.has_clash_in(last, last + 1) { expected += " X" }
+  if survey.efforts[first..end].has(:brake) { expected += " brake" }
+  expected += " {speeds[first]}→{speeds[end % speeds.size]}"
+
+  said = ui.highlighted_text(outcome.frame).words().list().join(" ")
+  indented = "  ".repeat(depth) + pieces[last].label()
+  expect said == "{depth}› {expected}"
+    or (said == expected and outcome.rows().any(row => row.starts_with(indented)))
+}
+
+type Depth = Size where it <= 14
+
+test "a piece's row has its depth, description, lock, X, braking and speeds" (
+  before: Track,
+  last: Piece,
+  depth: Depth,
+  is_locked: Bool,
+  is_on_loop: Bool,
+) {
+  // After a full circle, the last piece has an X.
+  circle = List.filled(if is_on_loop { 4 } else { 0 }, Piece.bend(:right, :sweeping))
+  check_last_row(before + circle + [last], depth, is_locked)
+}
+
+test "the fullest row has them at any depth" {
+  pieces = List.filled(4, Piece.bend(:right, :sweeping)) + [Piece.straight(50)]
+  check_last_row(pieces, each(3, 4, 99, 999, 1000), true)
 }
