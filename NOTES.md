@@ -36,6 +36,7 @@ None.
 - A new piece goes below the selection: first inside an unfolded section, or after a folded one. Hairpins, chicanes and closing runs arrive folded.
 - Moving up or down stays inside a section. Moving out puts the row just after its section, which changes the road unless it was the last.
 - The selection follows a row that's moved, even past an identical one. An edit that leaves the design as it was isn't a step to undo.
+- A piece's row is never cut short on a terminal of 80 by 24 or more. If it doesn't fit on one line, its lock, X, braking and speeds go on a second. A section's row keeps to one line, and its name may be cut short.
 - Mirroring swaps left and right, and leaves ramps alone.
 - Folding is saved, but isn't a step to undo. Undoing an edit puts the folds back as they were before it. The undo history lasts until the program ends.
 - A closing run has at most 4 bends and 12 pieces, and is added at the end as a section. Up to 5 are offered, each with different bends: the fewest pieces first, and then the shortest. Runs that add a clash are offered, with a warning, only if the search finds no others.

@@ -15,6 +15,7 @@ import ./speed
 import ./survey { Survey }
 
 const list_width = 37
+const row_width = list_width - 3  // The borders and the scroll bar take the rest.
 const muted = Style { dim: true }
 const alarm = Style { color: :red, bold: true }
 
@@ -178,12 +179,21 @@ fn sequence_row(editor: Editor, at: Size) {
   survey = editor.survey.value
   (first_piece, end_piece) = editor.design.outline.pieces_of(at)
   (first, end) = survey.steps_of(first_piece, end_piece)
+  var details = List<(Text, Style)>()
+  if row.is_locked { details.push(("*", Style { color: :cyan, bold: true })) }
+  if survey.has_clash_in(first_piece, end_piece) { details.push(("X", alarm)) }
+  if survey.efforts[first..end].has(:brake) { details.push(("brake", Style { color: :red })) }
+  details.push((speed_change(survey, first, end).pad_start(7), Style {}))
+
+  // A section's name may be cut short, but a piece's description takes a line to itself instead.
+  title = row_title(row)
+  width = tui.display_width(title) + details.sum(detail => 1 + tui.display_width(detail.0))
+  takes_two_lines = row.entry is :piece(_) and width > row_width
+  if takes_two_lines { ui.label(title) }
   ui.row(gap: 1, () => {
-    ui.label(row_title(row), style: Style { bold: row.entry is :section(_) }, width: :fill)
-    if row.is_locked { ui.label("*", style: Style { color: :cyan, bold: true }) }
-    if survey.has_clash_in(first_piece, end_piece) { ui.label("X", style: alarm) }
-    if survey.efforts[first..end].has(:brake) { ui.label("brake", style: Style { color: :red }) }
-    ui.label(speed_change(survey, first, end), align: :right, width: :fixed(7))
+    style = Style { bold: row.entry is :section(_) }
+    ui.label(if takes_two_lines { "" } else { title }, style: style, width: :fill)
+    for detail in details { ui.label(detail.0, style: detail.1) }
   })
 }
 

@@ -6,6 +6,7 @@ import ./samples { Sketch, built }
 
 const up = "\x1b[A"
 const shift_up = "\x1b[1;2A"
+const end_key = "\x1b[F"
 const escape = "\x1b"
 
 fn render(edit session: ui.Session, edit app: App) -> tui.Frame {
@@ -226,7 +227,7 @@ test "a lock stays with its row, and stops no other key" {
 
 test "a locked row shows * however long its name or deep its nesting" {
   name = each("Long ", "鈴鹿").repeat(20)
-  screen = screen_after("lllllLg{name}\rL{"gA\r".repeat(each(0, 6))}")
+  screen = screen_after("lllllLg{name}\rL{"gA\r".repeat(each(0, 6))}{end_key}")
   expect marked_rows(screen).size == 2
 }
 
