@@ -181,6 +181,34 @@ fn signal_while_busy(keys: Str, signal: SignalKind, is_saved_first: Bool) {
   if io.list_names("work") != names { panic("a file was left behind") }
 }
 
+// Exports a new design and ends with a spare. Only the built program has the limits that they must
+// get past.
+fn export_and_spare(file: Str, name: Str) {
+  child = start_editing(file, [("se", "Exported")])
+  path: Path = "work"
+  io.save(path.inside(file) else panic("it's a relative path"), "junk")
+  terminal_of(child).add("sq".bytes)
+  output = read_to_end(terminal_of(child))
+  _ = exec.wait_for_end(child)
+  if output.contains("Limits") or not output.contains("{name}.unsaved.json") {
+    panic("a NAME of {name.size} bytes got no spare")
+  }
+
+  if not io.read("work/{name}.svg").starts_with("<svg") { panic("it isn't a picture") }
+  if io.read_text("work/{name}.unsaved.json").count("straight") != 2 {
+    panic("the spare lacks some work")
+  }
+
+  io.remove("work/{name}.unsaved.json")
+}
+
+fn use_long_names() {
+  for length in [209, 210, 218, 219, 220, 221] {
+    name = "x".repeat(length)
+    export_and_spare("{name}.json", name)
+  }
+}
+
 fn main() {
   track = "designs/track.json"
   io.make_folders("work/designs")
@@ -209,6 +237,7 @@ fn main() {
   edit_through_links()
   close_with_unsaved_work()
   end_with_a_pipe_for_a_file()
+  use_long_names()
   for signal in [SignalKind.hup, :int, :quit, :term] {
     for is_saved_first in [false, true] { signal_while_busy("e", signal, is_saved_first) }
   }
