@@ -342,7 +342,7 @@ test "the work is kept whichever one call to the disk fails at the end" with sce
 test "a signal at any point in an export keeps the work, and leaves a whole picture"
     with scenarios {
   (ending, pause) = (each(Ending.hangup, :sigint, :sigquit, :sigterm), 100ms * each(0..12) + 10ms)
-  (name, design) = ("big", track([:straight(2), left]))
+  (name, design) = (each("big", "b".repeat(230)), track([:straight(2), left]))
   with_one_straight(() => {
     write_file("{name}.svg", "earlier")
     window = open("{name}.json")

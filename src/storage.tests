@@ -92,6 +92,8 @@ table Spelling | before: Str | after: Str {
   tagged       | "<svg>"     | "</svg>"
 }
 
+const long_name = "x".repeat(230)
+
 fn opens(path: Path) -> Bool {
   _ = DesignFile.open(path) catch _ { return false }
   true
@@ -110,7 +112,7 @@ test "an export replaces a file exactly when it doesn't open as a design" (
   is_bare: Bool,
 ) {
   run_as_written()
-  name = "track"
+  name = each("track", long_name)
   design = Design { car, outline: Outline.section(section, built(sketch)) }
   contents = spelling.before + (if is_bare { `{}` } else { design.to_json() }) + spelling.after
   io.save("./{name}.svg", contents)
@@ -121,14 +123,14 @@ test "an export replaces a file exactly when it doesn't open as a design" (
 
 test "an export leaves a file that it can't read, which may be a design, or may not write" {
   run_as_written()
-  name = "track"
+  name = each("track", long_name)
   io.save("./{name}.svg", "private")
   file_details.chmod("./{name}.svg", each(0o200, 0o400))
   expect not try_exporting(name) and Fs.files["{name}.svg"] == "private" and Fs.files.size == 1
 }
 
 test "a design that another window saves during an export is kept" {
-  name = "track"
+  name = each("track", long_name)
   other = DesignFile.open("./{name}.svg")
   simulate(() => {
     done = tasks.map([true, false], is_export => if is_export {
@@ -139,6 +141,37 @@ test "a design that another window saves during an export is kept" {
 
     if done[1] { expect Fs.files["{name}.svg"] == straight(2).to_json() }
   })
+}
+
+test "a picture keeps its file's mode, and doesn't replace a link or a folder, whatever its NAME" {
+  run_as_written()
+  name = each("track", long_name)
+  io.save("./{name}.svg", "earlier")
+  file_details.chmod("./{name}.svg", 0o640)
+  expect try_exporting(name) and file_details.metadata("./{name}.svg", false)?.mode == 0o640
+
+  io.remove("./{name}.svg")
+  kind = each(system.FileKind.link, :folder)
+  if kind == :link {
+    file_details.make_symlink("other.svg", "./{name}.svg")
+  } else {
+    io.make_folders("./{name}.svg")
+  }
+
+  expect not try_exporting(name) and file_details.metadata("./{name}.svg", false)?.kind == kind
+  expect io.list_names(".") == ["{name}.svg"]
+}
+
+test "spares that are written at once replace nothing, whatever their NAME" {
+  run_as_written()
+  name = each("track", long_name)
+  file = DesignFile.open("./{name}.json")
+  io.save("./{name}.unsaved.json", "earlier")
+  file_details.make_symlink("nowhere", "./{name}.2.unsaved.json")
+  spares = tasks.map([1, 2], length => file.save_spare(straight(length).value))
+  expect spares.sorted() == ["{name}.3.unsaved.json", "{name}.4.unsaved.json"]
+  for at, spare in spares { expect Fs.files[spare] == straight(at + 1).to_json() }
+  expect Fs.files["{name}.unsaved.json"] == "earlier" and io.list_names(".").size == 4
 }
 
 const sample: [u8] = embed "../samples/ridge.json"

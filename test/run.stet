@@ -202,10 +202,13 @@ fn export_and_spare(file: Str, name: Str) {
   io.remove("work/{name}.unsaved.json")
 }
 
+// The longest NAME here gives a spare's name all the 255 bytes that a disk allows.
 fn use_long_names() {
-  for length in [209, 210, 218, 219, 220, 221] {
+  for length in 200..=242 {
     name = "x".repeat(length)
-    export_and_spare("{name}.json", name)
+    for file in ["{name}.json", "designs/{name}.json", name] { export_and_spare(file, name) }
+    accented = "x".repeat(length % 2) + "é".repeat(length / 2)
+    export_and_spare("{accented}.json", accented)
   }
 }
 
