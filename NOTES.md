@@ -56,6 +56,7 @@ None.
 - While "Not saved" is showing, there's something to save, even if the edit has since been undone. So that window still writes a spare if its last save fails.
 - A file has changed if its bytes have. So a window that saved writes a spare at the end even if another window only carried on from its design.
 - A save fails as busy if another window is stuck halfway through its own. It waits 150 ms for that while editing, and 2.5 s at the end. An export waits 2 s for a window that's writing NAME.svg.
-- A spare's name is taken if anything is there, even a link that leads nowhere. A NAME of over 200 bytes may be too long for a spare, and the design is then printed.
+- A spare's name is taken if anything is there, even a link that leads nowhere.
+- A picture or a spare whose name has over 222 bytes is first written as draft-NUMBER.svg or draft-NUMBER.unsaved.json, which a kill or a crash can leave behind.
 - The signals that the program catches are SIGHUP, SIGINT, SIGQUIT and SIGTERM. After one, it has 5 s to finish, even if it was already making its last save. An export that's under way is given up, and any earlier picture stays as it was. Keys that are still waiting behind the export are dropped.
 - A link in the working folder that leads out of it can't be opened as a design if the link's name ends in .svg or .unsaved.json.

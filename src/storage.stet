@@ -1,4 +1,5 @@
 // Keeps a design in its file or else in a spare, and writes its picture.
+import clock
 import cores
 import file_details
 import io
@@ -87,20 +88,47 @@ fn DesignFile.name(self) -> Text {
 
 // Writes the design to a new file in the working folder, and returns that file's name.
 pub fn DesignFile.save_spare(self, design: Design) -> Text {
-  // A spare never replaces or removes anything.
-  claim never uses files except [io.save_new]
-  claim if succeeds { io.save_new returned _ }
+  // A spare never replaces anything, and removes only a file that it has just made.
+  claim never uses files except [io.save_new, io.rename_new, io.remove]
+  claim before io.rename_new(draft, _, _) { io.save_new(path: draft) returned _ }
+  claim before io.remove(draft, _) {
+    io.save_new(path: draft) returned _ and io.rename_new(from: draft) failed
+  }
+
+  claim if succeeds { save_new_spare returned _ }
 
   (name, text) = (@name(), design.to_json())
   var number = 1
   loop {
     spare: Text = if number == 1 { "{name}.unsaved.json" } else { "{name}.{number}.unsaved.json" }
-    io.save_new("./{spare}", text) catch io.Error { reason: :exists, .. } {
+    save_new_spare(spare, text) catch io.Error { reason: :exists, .. } {
       number += 1
       continue
     }
 
     return spare
+  }
+}
+
+// A save goes through a hidden file, which is named after this many bytes of the real one. If that
+// cuts the ending off, the limits in package.stet deny it. So a file with a longer name is written
+// as a draft, which has a short name with the same ending, and is then renamed.
+const longest_direct_name = 222
+
+fn draft_name(ending: Str) -> Text { "draft-{clock.random_id(Int.max_value())}.{ending}" }
+
+// Fails with `exists` if the name is taken.
+fn save_new_spare(name: Str, text: Str) {
+  claim if succeeds {
+    if name.size <= longest_direct_name { io.save_new returned _ } else { io.rename_new returned _ }
+  }
+
+  if name.size <= longest_direct_name { return io.save_new("./{name}", text) }
+  draft: Path = "./{draft_name("unsaved.json")}"
+  io.save_new(draft, text)
+  io.rename_new(draft, "./{name}") catch e {
+    io.remove(draft)
+    fail io.error("./{name}", e.reason)
   }
 }
 
@@ -117,17 +145,36 @@ pub fn DesignFile.export(self, design: Design, wait: Duration = forever) -> Text
   // Drawing can take longer than a signal leaves for the last save, so a signal gives it up.
   drawing =
     cores.compute(() => Frozen.of(export.svg(design))) else fail io.error(picture, :canceled)
-
-  // The file is looked at as it's replaced, since a design may be saved there during the drawing.
-  io.update(picture, wait: wait, found => {
-    if found is some(there) and is_design(there) { fail Problem.would_replace_other }
-    copy drawing.bytes
-  })
-
+  save_picture(name, drawing.value, wait)
   name
 }
 
-fn is_design(bytes: [u8]) -> Bool {
-  _ = json.decode_saved<Design>(bytes) catch _ { return false }
-  true
+// The file is looked at as it's replaced, since a design may be saved there during an export.
+fn save_picture(name: Str, drawing: Str, wait: Duration) {
+  picture: Path = "./{name}"
+  if name.size <= longest_direct_name {
+    return io.update(picture, wait: wait, found => {
+      if found is some(there) { refuse_design(there) }
+      copy drawing.bytes
+    })
+  }
+
+  // A rename would replace a link, or a file that may not be written, and `io.update` doesn't.
+  if file_details.metadata(picture, false)?.kind == :link { fail io.error(picture, :denied) }
+  draft: Path = "./{draft_name("svg")}"
+  io.stage(picture, drawing, at: draft)
+  {
+    io.rename_new(draft, picture) catch io.Error { reason: :exists, .. } {
+      refuse_design(io.open_to_write(picture, create: false).read_all())
+      io.rename(draft, picture)
+    }
+  } catch e {
+    as_cleanup(() => io.remove(draft))
+    fail e
+  }
+}
+
+fn refuse_design(bytes: [u8]) {
+  _ = json.decode_saved<Design>(bytes) catch _ { return }
+  fail Problem.would_replace_other
 }
