@@ -51,12 +51,12 @@ None.
 - A likely passing place is a braking zone that follows at least 200 m at full throttle and sheds at least 30% of the speed, going by the km/h that are shown. The stop at the end of an open track isn't one.
 - A bend only interrupts full throttle where the tires' limit holds the car's speed steady. The kart takes fast and sweeping bends flat out, so they count toward its run, and are green.
 - A mark that moves never pushes out one that needn't. The start gets the first choice of room, and then the passing places in their order. On the map, it covers a B or an = only if no cell around it is without a mark. An X or the start still covers the arrow at an open road's end, and Xs may overlap each other.
-- An export saves the design first, and is refused if NAME.svg is the design's own file, another design or a link. So it is if that file can't be read, since it may be a design. A picture that's already the same keeps its date. An open track can be exported, and its picture says that it's open. The picture names only the outermost sections.
+- An export saves the design first, and is refused if NAME.svg is the design's own file, another design or a link. So it is if that file can't be read, since it may be a design. A picture that's already the same may keep its date. An open track can be exported, and its picture says that it's open. The picture names only the outermost sections.
 - A new file isn't created until the first change. If a save fails, or finds that something else has changed the file, a warning stays on the screen and the save is tried again.
 - While "Not saved" is showing, there's something to save, even if the edit has since been undone. So that window still writes a spare if its last save fails.
 - A file has changed if its bytes have. So a window that saved writes a spare at the end even if another window only carried on from its design.
 - A save fails as busy if another window is stuck halfway through its own. It waits 150 ms for that while editing, and 2.5 s at the end. An export waits 2 s for a window that's writing NAME.svg.
 - A spare's name is taken if anything is there, even a link that leads nowhere.
 - A picture or a spare whose name has over 222 bytes is first written as draft-NUMBER.svg or draft-NUMBER.unsaved.json, which a kill or a crash can leave behind.
-- The signals that the program catches are SIGHUP, SIGINT, SIGQUIT and SIGTERM. After one, it has 5 s to finish, even if it was already making its last save. An export that's under way is given up, and any earlier picture stays as it was. Keys that are still waiting behind the export are dropped.
+- The signals that the program catches are SIGHUP, SIGINT, SIGQUIT and SIGTERM. After one, it has 5 s to finish, even if it was already making its last save. An export is given up unless it's all but done, and any earlier picture then stays as it was. Keys that are still waiting behind the export are dropped.
 - A link in the working folder that leads out of it can't be opened as a design if the link's name ends in .svg or .unsaved.json.

@@ -142,6 +142,10 @@ pub fn DesignFile.export(self, design: Design, wait: Duration = forever) -> Text
     fail Problem.would_replace_design
   }
 
+  // This spares the wait for a drawing, and gives the better reason if the design is read-only.
+  // `save_picture` looks again, and reports a file that can't be read.
+  refuse_design(file_details.open_regular_file(picture).read_all()) catch io.Error(_) {}
+
   // Drawing can take longer than a signal leaves for the last save, so a signal gives it up.
   drawing =
     cores.compute(() => Frozen.of(export.svg(design))) else fail io.error(picture, :canceled)

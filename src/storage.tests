@@ -129,6 +129,24 @@ test "an export leaves a file that it can't read, which may be a design, or may 
   expect not try_exporting(name) and Fs.files["{name}.svg"] == "private" and Fs.files.size == 1
 }
 
+test "another design is refused as one, even if it's read-only or behind a link" {
+  run_as_written()
+  io.save("other.svg", straight(2).to_json())
+  file_details.chmod("other.svg", 0o400)
+  file_details.make_symlink("other.svg", "linked.svg")
+  name = each("other", "linked")
+  expect DesignFile.open("./{name}.json")
+    .export(straight(1).value) fails Problem.would_replace_other
+}
+
+test "a design that arrives once the picture is drawn is refused too" {
+  run_as_written()
+  name = each("track", long_name) + ".svg"
+  io.save("./{name}", straight(2).to_json())
+  expect save_picture(name, "<svg/>", forever) fails Problem.would_replace_other
+  expect Fs.files[name] == straight(2).to_json() and Fs.files.size == 1
+}
+
 test "a design that another window saves during an export is kept" {
   name = each("track", long_name)
   other = DesignFile.open("./{name}.svg")
