@@ -4,23 +4,16 @@
 None.
 
 ## Rules that must always hold
-1. My circuit is called closed only when its end meets its start exactly, in position, heading and height, and an open one always names what is off.
-2. Every crossing without enough headroom is marked.
-3. The estimated speed never exceeds a bend's limit.
-4. The estimate never needs harder braking than the car has, even across the start line.
-5. A run of pieces that I'm offered really closes the circuit.
+1. My circuit is called closed only when its end meets its start exactly, in position, heading and height. An open one always names what is off, and its gap is the true distance from the end of my road to the start line, whichever way the road ends up heading.
+2. Every crossing without enough headroom is marked with an X. I can see the start and every passing place wherever there's room, and none of them hides an X.
+3. The estimated speed never exceeds a bend's limit, or needs harder braking than the car has, even across the start line.
+4. A closed circuit's lap is the same whichever start is chosen.
+5. A run or a fit that I'm offered really closes the circuit. A fit changes nothing but the lengths of straights and ramps that no lock covers, and if any fit exists, I'm offered one.
 6. Reordering and nesting never lose or change a piece.
-7. My work isn't lost: an edit can be undone, and a file that the program can't read, or that someone else changed, is never overwritten.
-8. The gap that I'm shown is the true distance from the end of my road to the start line, whichever way the road ends up heading.
-9. Keeping my work never overwrites anything else: not another window's save, and not an earlier spare.
-10. When the program ends after I've changed a design, that design is in its own file or in the spare that the message names, so long as either can be written.
-11. A fit that I'm offered really closes the circuit, and changes nothing but the lengths of straights and ramps that no lock covers.
-12. If any fit exists, I'm offered one.
-13. A closed circuit's lap is the same whichever start is chosen.
-14. A standing start gives the answers that I got before there was a choice of start.
-15. I can see the start and every passing place wherever there's room, and none of them hides an X.
-16. An export never replaces a design.
-17. A signal during an export loses none of my work.
+7. No work is lost, whether it's mine or anyone else's.
+   - An edit can be undone.
+   - When the program ends after I've changed a design, even by a signal during an export, that design is in its own file or in the spare that the message names, so long as either can be written.
+   - Keeping my work never overwrites a file that the program can't read, a file that someone else or another window changed, or an earlier spare. An export never replaces a design.
 
 ## Other rules
 - A square of the grid is 40 m, a ramp rises 3 m in each square, and a crossing needs 6 m of headroom. Every bend is a right angle.
