@@ -1,7 +1,7 @@
 import ./piece
 import ./piece { Piece }
 import ./physics
-import ./samples { Sketch, Track, built, left }
+import ./samples { Sketch, Track, built, left, oval }
 import ./speed
 import ./speed { Car, Start }
 import ./survey { Survey }
@@ -9,11 +9,6 @@ import ./survey { Survey }
 fn zones_of(pieces: [Piece], is_closed: Bool = true, start: Start = :standing) -> List<Zone> {
   road = speed.steps(pieces)
   zones(:touring, road, speed.estimate(:touring, road, is_closed, start))
-}
-
-fn oval(length: Int, curve: piece.Curve) -> List<Piece> {
-  half: List<Piece> = [:straight(length), :bend(:left, curve), :bend(:left, curve)]
-  half + half
 }
 
 fn passing_on_oval(length: Int, curve: piece.Curve) -> List<Bool> {

@@ -1,7 +1,7 @@
 import math { pi }
 import ./piece
 import ./pose { start }
-import ./samples { Sketch, built, left, right }
+import ./samples { Sketch, built, left, medium_left, right }
 
 fn squares_with(pieces: [Piece], wanted: Crossing) -> List<(Int, Int)> {
   laid = tiles(start, pieces)
@@ -112,9 +112,15 @@ test "wherever a road 12 m wide overlaps itself too low, there's a clash" (sketc
 }
 
 test "a road that ends 6 m above a rising ramp is only too low once it goes on" {
-  medium = Piece.bend(:left, :medium)
-  out: List<Piece> = [:ramp(:up, 3), :ramp(:down, 1), medium, :straight(3), left, :ramp(:up, 1)]
-  pieces = out + [left, right, :straight(3), medium, :bend(:left, :fast)]
+  out: List<Piece> = [
+    :ramp(:up, 3),
+    :ramp(:down, 1),
+    medium_left,
+    :straight(3),
+    left,
+    :ramp(:up, 1),
+  ]
+  pieces = out + [left, right, :straight(3), medium_left, :bend(:left, :fast)]
   expect_overlaps_marked(pieces)
   expect squares_with(pieces, :bridge) == [(0, 0)] and squares_with(pieces, :clash).is_empty()
   expect squares_with(pieces + [each(left, :straight(1), :ramp(:up, 1))], :clash) == [(1, 0)]

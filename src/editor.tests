@@ -1,8 +1,8 @@
 import ./piece { Piece }
-import ./samples { ShortPiece, built, left, right }
+import ./samples { ShortPiece, built, design_of, left, right }
 import ./tree
 
-fn editing(pieces: [Piece]) -> Editor { Editor.new(Design { outline: Outline.of(pieces) }) }
+fn editing(pieces: [Piece]) -> Editor { Editor.new(design_of(pieces)) }
 
 test "an edit swings everything after it" {
   var editor = editing([left, :straight(3)])

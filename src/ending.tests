@@ -10,17 +10,13 @@ import ./design { Design }
 import ./export
 import ./main
 import ./outline { Outline }
-import ./piece { Piece }
+import ./samples { design_of, left, medium_left }
 import ./speed { Car }
-
-const left = Piece.bend(:left, :medium)
-
-fn track(pieces: [Piece]) -> Design { Design { outline: Outline.of(pieces) } }
 
 // Runs a scene in which t.json holds one straight of 80 m.
 fn with_one_straight(scene: fn()) {
   scenarios.run(main.main, autostart: false, () => {
-    write_file("t.json", track([:straight(2)]).to_json())
+    write_file("t.json", design_of([:straight(2)]).to_json())
     scene()
   })
 }
@@ -60,11 +56,11 @@ test "closing the terminal puts work that was refused in a spare" with scenarios
     press(second, "l")
     second.signal(:hup)
     expect second.wait_for_exit(10s) == 129
-    expect design_in("t.unsaved.json") == track([:straight(2), left])
+    expect design_in("t.unsaved.json") == design_of([:straight(2), medium_left])
 
     spare = open("t.unsaved.json")
     expect spare.terminal_output().contains("medium left") and quit(spare) == 0
-    expect quit(first) == 0 and design_in("t.json") == track([:straight(5)])
+    expect quit(first) == 0 and design_in("t.json") == design_of([:straight(5)])
     expect file_names() == ["t.json", "t.unsaved.json"]
   })
 }
@@ -79,7 +75,7 @@ test "a spare takes the first free name, which the message gives" with scenarios
     expect quit(second) == 1
     expect closing_text(second).trim()
       == "circuit: can't save the design, so it's in t.3.unsaved.json: something else has changed the file"
-    expect design_in("t.3.unsaved.json") == track([:straight(2), left])
+    expect design_in("t.3.unsaved.json") == design_of([:straight(2), medium_left])
     expect read_file("t.unsaved.json") == "old" and read_file("nowhere") is none
     expect main_host().run_function(() => file_details.link_target("t.2.unsaved.json")) == "nowhere"
   })
@@ -91,7 +87,8 @@ test "a design with no folder gets a spare in the working folder at SIGTERM" wit
     press(window, "slv")
     window.signal(:term)
     expect window.wait_for_exit(10s) == 143
-    expect design_in("t.unsaved.json") == Design { ..track([:straight(2), left]), car: :formula }
+    expect design_in("t.unsaved.json")
+      == Design { ..design_of([:straight(2), medium_left]), car: :formula }
   })
 }
 
@@ -102,7 +99,8 @@ test "there's no spare if the last save goes through after others failed" with s
     expect window.terminal_output().contains("Not saved")
     main_host().run_function(() => io.make_folders("nope"))
     expect quit(window) == 0 and file_names() == ["nope/t.json", "t.json"]
-    expect design_in("nope/t.json") == Design { ..track([:straight(2), left]), car: :formula }
+    expect design_in("nope/t.json")
+      == Design { ..design_of([:straight(2), medium_left]), car: :formula }
   })
 }
 
@@ -113,8 +111,8 @@ test "on a full disk the design is printed, and no spare is left" with scenarios
     window = open("t.json")
     press(window, "l")
     expect end(window, ending) == ending.failed_exit
-    expect closing_text(window).contains(track([:straight(2), left]).to_json().trim())
-    expect file_names() == ["t.json"] and design_in("t.json") == track([:straight(2)])
+    expect closing_text(window).contains(design_of([:straight(2), medium_left]).to_json().trim())
+    expect file_names() == ["t.json"] and design_in("t.json") == design_of([:straight(2)])
   })
 }
 
@@ -173,7 +171,7 @@ test "however a window ends, work that its file can't take is in the named spare
       expect end(window, ending) == ending.failed_exit
     })
 
-    expect design_in("t.unsaved.json") == track([:straight(2), left])
+    expect design_in("t.unsaved.json") == design_of([:straight(2), medium_left])
     message = closing_text(window).trim()
     expect message.contains("t.unsaved.json") and message.contains(obstacle.reason)
     expect message.lines().size == 1
@@ -191,7 +189,7 @@ test "a signal during the last save doesn't lose the work" with scenarios {
     wait(100ms)
     window.signal(signal)
     expect window.wait_for_exit(10s) is not none
-    expect design_in("t.unsaved.json") == track([left])
+    expect design_in("t.unsaved.json") == design_of([medium_left])
     expect closing_text(window).contains("t.unsaved.json")
   })
 }
@@ -210,21 +208,18 @@ test "windows that end at once each get a spare of their own" with scenarios {
     for at, window in windows {
       expect window.wait_for_exit(10s) == 129
       expect ["t.2.unsaved.json", "t.4.unsaved.json", "t.5.unsaved.json"].any(name => {
-        closing_text(window).contains(name) and design_in(name) == track([:straight(2 + at)])
+        closing_text(window).contains(name) and design_in(name) == design_of([:straight(2 + at)])
       })
     }
 
-    expect design_in("t.json") == track([:straight(2)])
+    expect design_in("t.json") == design_of([:straight(2)])
   })
 }
 
 // What s++h makes.
 fn straight_and_hairpin() -> Design {
-  var design = track([:straight(4)])
-  _ = design.outline.append(Outline.section("Hairpin", [
-    :bend(:left, :tight),
-    :bend(:left, :tight),
-  ]))
+  var design = design_of([:straight(4)])
+  _ = design.outline.append(Outline.section("Hairpin", [left, left]))
   design
 }
 
@@ -258,7 +253,7 @@ fn Fate.apply(self) {
     :deleted => io.remove("own/t.json")
     :folder_deleted => io.remove_tree("own")
     :emptied => io.save("own/t.json", "")
-    :replaced => io.save("own/t.json", track([left]).to_json())
+    :replaced => io.save("own/t.json", design_of([medium_left]).to_json())
     :unreadable => file_details.chmod("own/t.json", 0o200)
   })
 }
@@ -292,7 +287,7 @@ test "a saved design outlasts its window, whatever becomes of the file" with sce
 test "a window that only looked writes nothing and ends quietly" with scenarios {
   (ending, fate) = (each(Ending.all), each(Fate.all))
   with_one_straight(() => {
-    write_file("own/t.json", track([:straight(2)]).to_json())
+    write_file("own/t.json", design_of([:straight(2)]).to_json())
     window = open("own/t.json")
     press(window, "jk")
     fate.apply()
@@ -315,7 +310,8 @@ test "the work is kept if a window ends in the middle of a save" with scenarios 
     window.type_text("l")
     wait(pause)
     expect end(window, ending) == ending.usual_exit
-    expect design_in("t.json") == track([:straight(2), left]) and file_names() == ["t.json"]
+    expect design_in("t.json") == design_of([:straight(2), medium_left])
+      and file_names() == ["t.json"]
   })
 }
 
@@ -334,7 +330,7 @@ test "the work is kept whichever one call to the disk fails at the end" with sce
     exit_code = quit(window)
     unused = main_host().edit_disk((edit disk) => replace(edit disk.failing_calls, []))
     expect calls_before_failure < most_calls or not unused.is_empty()
-    expect is_kept(window, track([:straight(2), left]))
+    expect is_kept(window, design_of([:straight(2), medium_left]))
     expect exit_code == if closing_text(window) == "" { 0 } else { 1 }
   })
 }
@@ -342,7 +338,7 @@ test "the work is kept whichever one call to the disk fails at the end" with sce
 test "a signal at any point in an export keeps the work, and leaves a whole picture"
     with scenarios {
   (ending, pause) = (each(Ending.hangup, :sigint, :sigquit, :sigterm), 100ms * each(0..12) + 10ms)
-  (name, design) = (each("big", "b".repeat(230)), track([:straight(2), left]))
+  (name, design) = (each("big", "b".repeat(230)), design_of([:straight(2), medium_left]))
   with_one_straight(() => {
     write_file("{name}.svg", "earlier")
     window = open("{name}.json")

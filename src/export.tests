@@ -3,15 +3,17 @@ import ./crossing
 import ./piece
 import ./outline { Outline }
 import ./piece { Piece }
-import ./samples { Sketch, Tangle, built, crossover, laps, left, oval }
-import ./screen { after, sample }
+import ./samples {
+  Sketch, Tangle, built, crossover, design_of, laps, left, oval, pass_at_start, sample,
+}
+import ./screen { after }
 
 fn picture_of(pieces: [Piece], name: Str = "Lap") -> Text {
   svg(Design { outline: Outline.section(name, pieces) })
 }
 
 test "each passing place is marked where its braking begins, and listed" {
-  picture = picture_of([:straight(10), left, left, :straight(10), left, left])
+  picture = picture_of(oval(10, :tight))
   expect picture.contains(`<circle cx='270.0' cy='0.0'`) and picture.contains(">P2</text>")
   expect picture.contains("P1: pass at 290 m, braking from 184 to 58 km/h in 110 m")
   expect picture.contains(">Closed<") and not picture.contains("P3")
@@ -74,8 +76,7 @@ test "the picture marks the passing places of the design's own car" {
     (speed.Car.kart, piece.Curve.medium, 0),
     (speed.Car.kart, piece.Curve.tight, 2),
   )
-  half: List<Piece> = [:straight(12), :bend(:left, curve), :bend(:left, curve)]
-  picture = svg(Design { car, outline: Outline.of(half + half) })
+  picture = svg(Design { ..design_of(oval(12, curve)), car })
   expect picture.count(": pass at ") == count and picture.count("<circle") == 1 + count
 }
 
@@ -131,7 +132,7 @@ fn are_apart(badges: [Seen]) -> Bool {
 }
 
 test "a passing place on the start line has a line to it" {
-  picture = picture_of(oval)
+  picture = picture_of(pass_at_start)
   (badges, start) = (badges_in(picture), Point { x: -20.0, y: 0.0 })
   expect named(badges, "S›").center == start
   expect named(badges, "P2").center == Point { x: -380.0, y: -40.0 }
@@ -218,5 +219,5 @@ test "a badge moves clear exactly when it must give way and has room" (tangle: T
 }
 
 test "badges give way on the start line and at crossings, until they run out of room" {
-  check_badges(each(oval, crossover(true), crossover(false), laps(3), laps(30)))
+  check_badges(each(pass_at_start, crossover(true), crossover(false), laps(3), laps(30)))
 }

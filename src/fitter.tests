@@ -1,8 +1,6 @@
 import random
-import ./samples { left, right }
+import ./samples { left, medium_left, right }
 import ./survey { Survey }
-
-const bend = Piece.bend(:left, :medium)
 
 fn locked(pieces: [Piece], rows: [Size] = []) -> Outline {
   var outline = Outline.of(pieces)
@@ -20,18 +18,20 @@ fn offered(pieces: [Piece], locks: [Size] = []) -> List<Text> {
 
 fn straights(count: Size, length: Length) -> List<Piece> { List.filled(count, :straight(length)) }
 
-fn oval(out: [Piece], back: [Piece]) -> List<Piece> { out + [bend, bend] + back + [bend, bend] }
+fn out_and_back(out: [Piece], back: [Piece]) -> List<Piece> {
+  out + [medium_left, medium_left] + back + [medium_left, medium_left]
+}
 
 test "a ramp is fitted alone, or with the straights that make up for it" {
   track: List<Piece> = [
     :ramp(:up, 3),
-    bend,
+    medium_left,
     :straight(2),
-    bend,
+    medium_left,
     :straight(2),
-    bend,
+    medium_left,
     :ramp(:down, 2),
-    bend,
+    medium_left,
   ]
   expect offered(track) == ["0:2"]
   expect offered(track, locks: [0]) == ["2:3 4:3 6:3"]
@@ -44,36 +44,38 @@ test "fits without headroom go after the clear ones" {
 }
 
 test "a clash that was there already counts too" {
-  expect offered([left, left, left, left] + oval([:straight(2)], [:straight(3)]))
+  expect offered([left, left, left, left] + out_and_back([:straight(2)], [:straight(3)]))
     == ["4:3 X", "7:2 X"]
 }
 
 test "of the same pieces, the first is left shorter" {
-  expect offered(oval(straights(2, 3), [:straight(3)]), locks: [4]) == ["0:1 1:2"]
+  expect offered(out_and_back(straights(2, 3), [:straight(3)]), locks: [4]) == ["0:1 1:2"]
 }
 
 test "no fit changes four pieces" {
-  expect offered(oval(straights(4, 2), [:straight(4)]), locks: [6]) == []
+  expect offered(out_and_back(straights(4, 2), [:straight(4)]), locks: [6]) == []
 }
 
 test "a piece can become 50 squares long, and no longer" {
-  expect offered(oval([:straight(49), :straight(1)], [:straight(2)]), locks: [0, 1]) == ["4:50"]
-  expect offered(oval([:straight(50), :straight(1)], [:straight(2)]), locks: [0, 1]) == []
+  expect offered(out_and_back([:straight(49), :straight(1)], [:straight(2)]), locks: [0, 1])
+    == ["4:50"]
+  expect offered(out_and_back([:straight(50), :straight(1)], [:straight(2)]), locks: [0, 1]) == []
 }
 
 test "the fifth offer can need the seventh piece that makes a shift" {
-  expect offered(oval(straights(9, 2), [:straight(15)]), locks: [11])
+  expect offered(out_and_back(straights(9, 2), [:straight(15)]), locks: [11])
     == List.filled_by(5, at => "0:1 1:1 {at + 2}:1")
 }
 
 test "a fit is found after any number of pieces that can't help" {
-  expect offered(oval(straights(20, 1) + [:straight(3)], [:straight(21)]), locks: [23]) == ["20:1"]
+  expect offered(out_and_back(straights(20, 1) + [:straight(3)], [:straight(21)]), locks: [23])
+    == ["20:1"]
 }
 
 test "a thousand pieces" {
   (out, back) = (straights(498, 2), straights(497, 2))
-  expect offered(oval(out, back + [:straight(5)])) == ["0:5", "1:5", "2:5", "3:5", "4:5"]
-  expect offered(oval(out, back + [:ramp(:up, 2)])) == []
+  expect offered(out_and_back(out, back + [:straight(5)])) == ["0:5", "1:5", "2:5", "3:5", "4:5"]
+  expect offered(out_and_back(out, back + [:ramp(:up, 2)])) == []
 }
 
 // A slow model, which tries every set of pieces and drives each track that they could make.
@@ -141,7 +143,7 @@ fn closed_versions(track: [Piece], set: [Size], longest: Int) -> List<List<Piece
 
 // Bends the pieces round to face west, and repeats them with their ramps the other way.
 fn circuit_of(take half: List<Piece>) -> List<Piece> {
-  while pose.start.after_all(half).heading != :west { half.push(bend) }
+  while pose.start.after_all(half).heading != :west { half.push(medium_left) }
   half + half.map(piece => match piece {
     :ramp(slope, length) => Piece.ramp(if slope == :up { :down } else { :up }, length)
     else => piece
@@ -159,7 +161,7 @@ test "a circuit that's been resized and locked gets the model's offers" (seed: u
   var rng = random.new(seed), half = List<Piece>()
   for _ in 0..3 {
     half.push(random_stretch(edit rng))
-    if rng.below(3) > 0 { half.push([left, right, bend][rng.below(3)]) }
+    if rng.below(3) > 0 { half.push([left, right, medium_left][rng.below(3)]) }
   }
 
   var track = circuit_of(half)
@@ -188,6 +190,6 @@ test "so does an oval with more like pieces than the search tries" (seed: u64) {
     12,
     _ => Piece.straight(if rng.below(8) == 0 { 1 + rng.below(3) } else { 2 }),
   )
-  outline = locked(oval(out, [:straight(out.sum(squares) - 1 - rng.below(5))]), [14])
+  outline = locked(out_and_back(out, [:straight(out.sum(squares) - 1 - rng.below(5))]), [14])
   expect offers(outline) == model_offers(outline, longest: 3)
 }

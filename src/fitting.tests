@@ -2,7 +2,8 @@
 import json
 import ./map
 import ./outline { Outline }
-import ./screen { Outcome, after, sample }
+import ./samples { sample }
+import ./screen { Outcome, after }
 
 // Each offer, with its lines joined by commas.
 fn Outcome.offers(self) -> List<Text> {

@@ -1,5 +1,5 @@
 import ./piece { Piece }
-import ./samples { Sketch, Tangle, built, crossover, laps, left, oval }
+import ./samples { Sketch, Tangle, built, crossover, laps, left, pass_at_start }
 
 fn drawn(pieces: [Piece], selected: [(Size, Size)] = []) -> Frame {
   var frame = Frame.new((36, 8))
@@ -7,10 +7,10 @@ fn drawn(pieces: [Piece], selected: [(Size, Size)] = []) -> Frame {
   frame
 }
 
-const bend = Piece.bend(:left, :fast)
+const fast_left = Piece.bend(:left, :fast)
 
 test "an oval is drawn with its start, a braking point and a passing place" {
-  frame = drawn([:straight(8), left, :straight(4), left, :straight(8), bend, bend])
+  frame = drawn([:straight(8), left, :straight(4), left, :straight(8), fast_left, fast_left])
   expect frame.text().lines() == [
     "       ⣀⠤⠤⠤⠤⠤⠤B⠤⠤⠤⠤⠤⠤⠤⠤⠤⠤⠤⠤⠤⠤⠤⠤⢄⡀",
     "     ⡠⠊                         ⢱",
@@ -24,7 +24,7 @@ test "an oval is drawn with its start, a braking point and a passing place" {
 }
 
 test "an open end points the way that it faces" {
-  expect drawn([:straight(2), bend]).text().contains("↑")
+  expect drawn([:straight(2), fast_left]).text().contains("↑")
 }
 
 test "only the selected steps are highlighted" {
@@ -84,7 +84,7 @@ fn usual_map(pieces: [Piece]) -> Frame {
 }
 
 test "a passing place on the start line is shown next to the start" {
-  frame = usual_map(oval)
+  frame = usual_map(pass_at_start)
   [start] = cells_with(frame, "S") else panic("there's one start")
   passes = cells_with(frame, "P")
   expect passes.size == 2 and passes.count(cell => are_neighbors(cell, start)) == 1
@@ -165,5 +165,9 @@ test "the start and every passing place are shown wherever there's room" (
 
 test "marks give way on the start line and at crossings, until they run out of room" {
   (columns, rows) = each((41, 12), (6, 3), (1, 1))
-  check_marks(each(oval, crossover(true), crossover(false), laps(3), laps(12)), columns, rows)
+  check_marks(
+    each(pass_at_start, crossover(true), crossover(false), laps(3), laps(12)),
+    columns,
+    rows,
+  )
 }

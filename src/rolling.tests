@@ -2,12 +2,8 @@
 import json
 import ./design { Design }
 import ./export
-import ./outline { Outline }
-import ./piece { Piece }
-import ./samples { Sketch, built, left }
-import ./screen { Outcome, after, sample }
-
-fn track(pieces: [Piece]) -> Design { Design { outline: Outline.of(pieces) } }
+import ./samples { Sketch, built, design_of, left, sample }
+import ./screen { Outcome, after }
 
 // The km/h into and out of a row of the list.
 fn Outcome.speeds(self, row: Size) -> Text { @list()[row].words().last() else panic("it's blank") }
@@ -48,8 +44,8 @@ test "a preview is a flying lap" {
 }
 
 test "any closed circuit looks the same with either start" (sketch: Sketch) {
-  standing = after(track(built(sketch) + [left]), "c\r")
-  rolling = after(track(built(sketch) + [left]), "Rc\r")
+  standing = after(design_of(built(sketch) + [left]), "c\r")
+  rolling = after(design_of(built(sketch) + [left]), "Rc\r")
   if standing.says("too far away") { return }
   expect rolling.says("\nClosed\n") and rolling.app.editor.design.start == :rolling
   expect rolling.frame.runs() == standing.frame.runs() and rolling.picture() == standing.picture()
@@ -77,7 +73,7 @@ test "a closed circuit keeps its flying lap, and the choice is kept for when it 
 }
 
 test "each car has its own racing pace" {
-  design = track([:straight(5), :straight(5), left, :straight(2)])
+  design = design_of([:straight(5), :straight(5), left, :straight(2)])
   expect [1, 2, 3].map(row => after(design, "R").speeds(row)) == ["211→58", "58→58", "58→0"]
 
   (keys, speeds, seconds) =
@@ -87,13 +83,13 @@ test "each car has its own racing pace" {
 }
 
 test "the run before a passing place counts from the start line" {
-  design = track([:straight(7), :bend(:left, :medium), :straight(3)])
+  design = design_of([:straight(7), :bend(:left, :medium), :straight(3)])
   expect after(design, "").says("in 19.1 s, 1 passing place\n")
   expect after(design, "R").says("in 14.3 s, 0 passing places\n")
 }
 
 test "a rolling start can lead onto a ramp" {
-  shown = after(track([:ramp(:up, 5), :straight(8)]), "R")
+  shown = after(design_of([:ramp(:up, 5), :straight(8)]), "R")
   expect shown.speeds(0) == "180→208" and shown.speeds(1) == "208→0" and shown.says("in 11.8 s")
 }
 

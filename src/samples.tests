@@ -1,8 +1,24 @@
-// Tracks for tests.
+// Tracks and designs for tests.
+import json
+import ./design { Design }
+import ./outline { Outline }
 import ./piece { Curve, Length, Piece, Side, Slope }
 
 pub const left = Piece.bend(:left, :tight)
 pub const right = Piece.bend(:right, :tight)
+pub const medium_left = Piece.bend(:left, :medium)
+
+pub fn design_of(pieces: [Piece]) -> Design { Design { outline: Outline.of(pieces) } }
+
+const ridge: [u8] = embed "../samples/ridge.json"
+
+pub fn sample() -> Design { json.decode_saved<Design>(ridge) }
+
+// Two equal straights, with two bends at each end.
+pub fn oval(length: Length, curve: Curve) -> List<Piece> {
+  half: List<Piece> = [:straight(length), :bend(:left, curve), :bend(:left, curve)]
+  half + half
+}
 
 // Generated pieces are kept short, so that the road often comes back to where it has been.
 pub type ShortLength = Int where 1 <= it <= 4
@@ -20,28 +36,35 @@ pub fn built(sketch: [ShortPiece]) -> List<Piece> {
 // Pieces of any size, so that a straight can be long enough for top speed.
 pub type Track = List<Piece> where it.size <= 10
 
-// Its first passing place is on the start line.
-pub const oval: List<Piece> = [:straight(4), left, left, :straight(17), left, left, :straight(13)]
+// A circuit whose first passing place is on the start line.
+pub const pass_at_start: List<Piece> = [
+  :straight(4),
+  left,
+  left,
+  :straight(17),
+  left,
+  left,
+  :straight(13),
+]
 
 // Its first two passing places are where the road crosses itself.
 pub fn crossover(has_bridge: Bool) -> List<Piece> {
-  medium = Piece.bend(:left, :medium)
   up: Piece = if has_bridge { :ramp(:up, 5) } else { :straight(5) }
   down: Piece = if has_bridge { :ramp(:down, 5) } else { :straight(5) }
   [
     :bend(:left, :fast),
-    medium,
+    medium_left,
     :straight(12),
     left,
     up,
     :bend(:left, :sweeping),
     left,
     :straight(11),
-    medium,
+    medium_left,
     :straight(11),
-    medium,
+    medium_left,
     down,
-    medium,
+    medium_left,
     :straight(20),
   ]
 }
@@ -64,5 +87,5 @@ pub fn Tangle.pieces(self) -> List<Piece> {
   List.filled(@repeats, once).flatten()
 }
 
-// Laps of one oval, with an X on the start and on every passing place.
-pub fn laps(count: Size) -> List<Piece> { List.filled(count, oval).flatten() }
+// Laps of one circuit, with an X on the start and on every passing place.
+pub fn laps(count: Size) -> List<Piece> { List.filled(count, pass_at_start).flatten() }

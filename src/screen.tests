@@ -1,14 +1,9 @@
 // Presses a designer's keys, and reads back her 80 by 24 screen.
-import json
 import extra/term_ui as ui
 import extra/tui
 import ./app { App }
 import ./design { Design }
 import ./view
-
-const ridge: [u8] = embed "../samples/ridge.json"
-
-pub fn sample() -> Design { json.decode_saved<Design>(ridge) }
 
 pub data Outcome { app: App, frame: tui.Frame }
 

@@ -4,7 +4,6 @@ import tasks
 import ./outline { Outline }
 import ./samples { Sketch, built }
 import ./speed { Car, Start }
-import ./survey { Survey }
 
 with Fs, Disk, FileInfo, FileControl = FakeDisk.new()
 
@@ -190,14 +189,6 @@ test "spares that are written at once replace nothing, whatever their NAME" {
   expect spares.sorted() == ["{name}.3.unsaved.json", "{name}.4.unsaved.json"]
   for at, spare in spares { expect Fs.files[spare] == straight(at + 1).to_json() }
   expect Fs.files["{name}.unsaved.json"] == "earlier" and io.list_names(".").size == 4
-}
-
-const sample: [u8] = embed "../samples/ridge.json"
-
-test "the sample is a closed circuit with a bridge" {
-  design = json.decode_saved<Design>(sample)
-  track = Survey.of(design.pieces(), design.car, design.start)
-  expect track.is_closed and track.clash_text() is none and track.squares_with(:bridge).size == 1
 }
 
 test "a file that something else has changed or created is kept, however often a save is tried" {

@@ -1,4 +1,4 @@
-import ./samples { Sketch, built, left }
+import ./samples { Sketch, built, left, oval, sample }
 
 test "the center line has no jumps" (sketch: Sketch) {
   survey = Survey.of(built(sketch), :touring, :standing)
@@ -11,7 +11,7 @@ test "the center line has no jumps" (sketch: Sketch) {
 
 test "an oval is summed up" {
   // Each half is about 8.2 s of throttle, 3.2 s of braking and 3.9 s in the hairpin.
-  survey = Survey.of([:straight(10), left, left, :straight(10), left, left], :touring, :standing)
+  survey = Survey.of(oval(10, :tight), :touring, :standing)
   expect survey.closure_text() == "Closed" and survey.clash_text() is none
   expect survey.lap_text() == "925 m in 30.5 s, 2 passing places"
   expect survey.steps_of(1, 3) == (40, 46)
@@ -22,4 +22,10 @@ test "a clash is put down to both of its pieces" {
     Survey.of([:straight(3), left, left, :straight(1), left, :straight(2)], :touring, :standing)
   expect survey.clash_text() == "no headroom in 1 square"
   expect survey.has_clash_in(0, 1) and survey.has_clash_in(5, 6) and not survey.has_clash_in(1, 5)
+}
+
+test "the sample is a closed circuit with a bridge" {
+  design = sample()
+  survey = Survey.of(design.pieces(), design.car, design.start)
+  expect survey.is_closed and survey.clash_text() is none and survey.squares_with(:bridge).size == 1
 }

@@ -2,7 +2,7 @@
 import ./design { Design }
 import ./export
 import ./outline { Outline }
-import ./samples { Sketch, built }
+import ./samples { Sketch, built, design_of }
 
 const up = "\x1b[A"
 const shift_up = "\x1b[1;2A"
@@ -74,7 +74,7 @@ fn way_back(survey: Survey) -> List<Text> {
 }
 
 test "the screen and the picture give the way back along the dotted line" (sketch: Sketch) {
-  design = Design { outline: Outline.of(built(sketch)) }
+  design = design_of(built(sketch))
   var app = App.new(design), session = ui.Session.new((80, 24))
   parts = way_back(app.editor.survey.value)
   expected: Text = if sketch.is_empty() {
