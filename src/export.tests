@@ -156,7 +156,7 @@ test "two passing places on an X both move" {
 }
 
 test "the sample's screen and picture, where no mark gives way, keep every byte" {
-  expect crc.crc32(0, after(sample(), "").frame.text()) == 3570528666
+  expect crc.crc32(0, after(sample(), "").text()) == 3570528666
   expect crc.crc32(0, svg(sample())) == 2250714470
 }
 

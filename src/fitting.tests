@@ -3,11 +3,12 @@ import json
 import ./map
 import ./outline { Outline }
 import ./samples { sample }
-import ./screen { Outcome, after }
+import ./screen { Outcome, after, escape_key, typing }
 
 // Each offer, with its lines joined by commas.
 fn Outcome.offers(self) -> List<Text> {
-  @list().join("\n").split_text("•").list()[1..].map(offer => offer.trim().replace("\n", ", "))
+  lines = @list().map(line => line.trim()).join("\n")
+  lines.split_text("•").list()[1..].map(offer => offer.trim().replace("\n", ", "))
 }
 
 test "a widened bend is made up for by two straights" {
@@ -27,8 +28,8 @@ test "a widened bend is made up for by two straights" {
 }
 
 test "a fit can be declined, or undone in one step" {
-  expect after(sample(), "jjj+Fj{each("\x1b", "q", "\rz")}").frame.text()
-    == after(sample(), "jjj+").frame.text()
+  expect after(sample(), "jjj+Fj{each(escape_key, "q", "\rz")}").text()
+    == after(sample(), "jjj+").text()
 }
 
 test "the selected fit is the one that's previewed and applied" {
@@ -39,7 +40,7 @@ test "the selected fit is the one that's previewed and applied" {
 test "a fit reaches into a folded section, and leaves names, folds, locks and the selection" {
   (fitted, by_hand) = (after(sample(), "fjj+LF\r"), after(sample(), "j-kfjj+Lj-k"))
   expect fitted.app.editor.design == by_hand.app.editor.design
-  expect fitted.frame.text() == by_hand.frame.text()
+  expect fitted.text() == by_hand.text()
 }
 
 fn Outcome.highlighted_cells(self) -> Set<(Int, Int)> {
@@ -77,27 +78,27 @@ test "each of the sample's 35 one-step resizes has a fit of one or two other pie
 }
 
 test "a piece is named by its innermost section, or else numbered among the pieces" {
-  expect after(Design {}, "u+lslsldlF").offers() == ["Piece 1: ramp up 9→6 m"]
-  expect after(Design {}, "u+LlslsldlF").offers()
+  expect typing("u+lslsldlF").offers() == ["Piece 1: ramp up 9→6 m"]
+  expect typing("u+LlslsldlF").offers()
     == ["Piece 3: straight 80→120 m, Piece 5: straight 80→120 m, Piece 7: ramp down 6→9 m"]
-  expect after(Design {}, "s+gIn\rgOut\rfhshF").offers()
+  expect typing("s+gIn\rgOut\rfhshF").offers()
     == ["In: straight 120→80 m", "Piece 4: straight 80→120 m"]
 }
 
 test "a long name never hides the lengths" {
-  offers = after(Design {}, "s+g{each("Long", "鈴鹿").repeat(200)}\rfhshF").offers()
+  offers = typing("s+g{each("Long", "鈴鹿").repeat(200)}\rfhshF").offers()
   expect offers.size == 2 and offers[0].ends_with("…, straight 120→80 m")
 }
 
 test "a fit without headroom says so, and can be taken" {
   keys = "sl-sl-l-s-r-r-sl-l-sl-F"
-  expect after(Design {}, keys).offers() == [
+  expect typing(keys).offers() == [
     "Piece 9: straight 80→40 m",
     "Piece 12: straight 80→120 m",
     "Piece 3: straight 80→40 m, X too low",
     "Piece 6: straight 40→80 m, X too low",
   ]
-  expect after(Design {}, "{keys}jj\r").says("\nClosed\nX no headroom in 2 squares")
+  expect typing("{keys}jj\r").says("\nClosed\nX no headroom in 2 squares")
 }
 
 test "it says why there's no fit, and changes nothing" {
@@ -114,8 +115,8 @@ test "it says why there's no fit, and changes nothing" {
 
 test "a locked piece can be resized by hand, until no fit can match it" {
   keys = "s{"+".repeat(47)}Ls-LllsllF"
-  expect after(Design {}, keys).offers() == ["Piece 5: straight 80→2000 m"]
-  expect after(Design {}, "{keys}qkkkkkk+F").says("No fit of up to three pieces closes it.")
+  expect typing(keys).offers() == ["Piece 5: straight 80→2000 m"]
+  expect typing("{keys}qkkkkkk+F").says("No fit of up to three pieces closes it.")
 }
 
 fn Outcome.locked_rows(self) -> List<Text> {
@@ -131,7 +132,7 @@ test "locked pieces and sections are left alone, even after the design is opened
     "Last corner: straight 80→40 m",
     "Last corner: straight 200→160 m",
   ]
-  expect after(sample(), "j+F\x1bLF").offers() == all[1..]
+  expect after(sample(), "j+F{escape_key}LF").offers() == all[1..]
 
   saved = after(sample(), "j+LFq{"j".repeat(22)}L").app.editor.design.to_json()
   reopened = json.decode_saved<Design>(saved)
@@ -148,7 +149,7 @@ test "a section's lock covers what's in it at the time" {
     ("Gzj<", "▾ A", "{first}; {back}"),
     ("Gzj<jjjLy", "▾ A; straight 80 m; straight 80 m", "Piece 1: straight 200→160 m"),
   )
-  design = after(Design {}, "s+++llsllkkkkkgA\rL").app.editor.design.value
+  design = typing("s+++llsllkkkkkgA\rL").app.editor.design.value
   expect after(design, keys).locked_rows().join("; ") == locked
   expect after(design, "{keys}F").offers().join("; ") == offers
 }

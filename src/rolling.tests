@@ -3,7 +3,7 @@ import json
 import ./design { Design }
 import ./export
 import ./samples { Sketch, built, design_of, left, sample }
-import ./screen { Outcome, after }
+import ./screen { Outcome, after, typing }
 
 // The km/h into and out of a row of the list.
 fn Outcome.speeds(self, row: Size) -> Text { @list()[row].words().last() else panic("it's blank") }
@@ -94,7 +94,7 @@ test "a rolling start can lead onto a ramp" {
 }
 
 test "the choice can be made before there's a track" {
-  empty = after(Design {}, "R")
+  empty = typing("R")
   expect empty.says("Rolling start, while the track is open.")
   expect empty.chart_title() == "Speed, up to 0 km/h"
 

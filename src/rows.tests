@@ -4,7 +4,7 @@ import ./design { Design }
 import ./outline { Outline }
 import ./piece { Piece }
 import ./samples { Track }
-import ./screen { Outcome, after }
+import ./screen { after, end_key, typing }
 import ./speed { km_per_hour }
 
 fn nested(pieces: [Piece], depth: Size, is_locked: Bool) -> Design {
@@ -22,18 +22,9 @@ fn nested(pieces: [Piece], depth: Size, is_locked: Bool) -> Design {
   Design { outline }
 }
 
-// The lines of the list, with their indents.
-fn Outcome.rows(self) -> List<Text> {
-  @frame.text()
-    .lines()[1..13]
-    .map(line => line.split_text("│").list()[1].trim_suffix("┃").trim_end())
-}
-
-const end_key = "\x1b[F"
-
 test "four sections deep, straights give their lengths" {
   keys = "s{"+".repeat(28)}{"ga\r".repeat(4)}jjjjy{"-".repeat(27)}"
-  expect after(Design {}, keys).rows()[4..8] == [
+  expect typing(keys).list()[4..8] == [
     "        straight 1200 m",
     "                     brake   0→184",
     "        straight 120 m",
@@ -48,7 +39,7 @@ test "five sections deep, bends give their sides" {
     :bend(:right, :tight),
     :bend(:right, :sweeping),
   ]
-  expect after(nested(pieces, 5, false), "").rows()[5..] == [
+  expect after(nested(pieces, 5, false), "").list()[5..] == [
     "       5› straight 400 m",
     "                     brake   0→153",
     "       5› sweeping left",
@@ -69,7 +60,7 @@ test "a lock and an X don't cut a row short" {
     (12, "      12› ramp down 120 m{second_line}"),
   )
   pieces = List.filled(4, Piece.bend(:right, :sweeping)) + [Piece.ramp(:down, 40)]
-  list = after(nested(pieces, depth, true), end_key).rows().join("\n").trim_end()
+  list = after(nested(pieces, depth, true), end_key).list().join("\n").trim_end()
   expect list.ends_with("\n{last}")
   expect list.words().list().join(" ").contains("sweeping right * X 0→153")
 }
@@ -90,7 +81,7 @@ fn check_last_row(pieces: [Piece], depth: Size, is_locked: Bool) {
   said = ui.highlighted_text(outcome.frame).words().list().join(" ")
   indented = "  ".repeat(depth) + pieces[last].label()
   expect said == "{depth}› {expected}"
-    or (said == expected and outcome.rows().any(row => row.starts_with(indented)))
+    or (said == expected and outcome.list().any(row => row.starts_with(indented)))
 }
 
 type Depth = Size where it <= 14

@@ -5,18 +5,36 @@ import ./app { App }
 import ./design { Design }
 import ./view
 
+pub const up_key = "\x1b[A"
+pub const shift_up_key = "\x1b[1;2A"
+pub const shift_down_key = "\x1b[1;2B"
+pub const end_key = "\x1b[F"
+pub const escape_key = "\x1b"
+
+// A Session runs the view with no terminal.
+pub fn render(edit session: ui.Session, edit app: App) -> tui.Frame {
+  session.render((edit provider) => with ui.View = edit provider { view.show(edit app) })
+}
+
 pub data Outcome { app: App, frame: tui.Frame }
 
-pub fn after(design: Design, keys: Str) -> Outcome {
-  var app = App.new(design), session = ui.Session.new((80, 24))
+pub fn after(design: Design, keys: Str, save_warning: Str? = none) -> Outcome {
+  var app = App { ..App.new(design), save_warning }, session = ui.Session.new((80, 24))
   session.send_keys(keys, uses_alt: false)
-  frame = session.render((edit provider) => with ui.View = edit provider { view.show(edit app) })
+  frame = render(edit session, edit app)
   Outcome { app, frame }
 }
 
-pub fn Outcome.says(self, text: Str) -> Bool { @frame.text().contains(text) }
+// The same, in a new design.
+pub fn typing(keys: Str) -> Outcome { after(Design {}, keys) }
 
-// The lines in the panel on the left, without its scroll bar.
+pub fn Outcome.text(self) -> Text { @frame.text() }
+
+pub fn Outcome.says(self, text: Str) -> Bool { @text().contains(text) }
+
+// The lines of the list on the left, with their indents and without the scroll bar.
 pub fn Outcome.list(self) -> List<Text> {
-  @frame.text().lines()[1..14].map(line => line.split_text("│").list()[1].trim_suffix("┃").trim())
+  // The sequence's panel keeps its last line for the selection's place and height.
+  end = if @says("╭ Sequence") { 13 } else { 14 }
+  @text().lines()[1..end].map(line => line.split_text("│").list()[1].trim_suffix("┃").trim_end())
 }

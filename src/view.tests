@@ -1,40 +1,24 @@
-// A Session runs the view with no terminal.
 import ./design { Design }
 import ./export
 import ./outline { Outline }
 import ./samples { Sketch, built, design_of }
-
-const up = "\x1b[A"
-const shift_up = "\x1b[1;2A"
-const end_key = "\x1b[F"
-const escape = "\x1b"
-
-fn render(edit session: ui.Session, edit app: App) -> tui.Frame {
-  session.render((edit provider) => with ui.View = edit provider { show(edit app) })
+import ./screen {
+  Outcome, after, end_key, escape_key, render, shift_down_key, shift_up_key, typing, up_key,
 }
 
-fn frame_after(keys: Str) -> tui.Frame {
-  var app = App.new(Design {}), session = ui.Session.new((80, 24))
-  session.send_keys(keys, uses_alt: false)
-  render(edit session, edit app)
-}
+fn Outcome.closure_line(self) -> Text { @text().lines()[21] }
 
-fn screen_after(keys: Str) -> Text { frame_after(keys).text() }
-
-fn closure_line(screen: Str) -> Text { screen.lines()[21] }
-
-// Returns the titles in the list, without the columns to their right.
-fn rows_after(keys: Str) -> List<Text> {
-  screen_after(keys).lines()[1..13].filter_map(line => {
-    title: Text = line.char_list()[1..22].map(char => "{char}").join("").trim_end()
-    if title.is_empty() { none } else { title }
-  })
+// The first column of the sequence.
+fn Outcome.titles(self) -> List<Text> {
+  @list()
+    .filter(line => not line.is_empty())
+    .map(line => line.char_list().first_items(21).map(char => "{char}").join("").trim_end())
 }
 
 test "the screen lists the pieces and measures the gap" {
-  screen = screen_after("su")
-  expect screen.contains("straight 80 m") and screen.contains("ramp up 6 m")
-  expect screen.contains("Open: the start is 160 m west, 6 m down")
+  shown = typing("su")
+  expect shown.says("straight 80 m") and shown.says("ramp up 6 m")
+  expect shown.says("Open: the start is 160 m west, 6 m down")
 }
 
 test "the gap is right whichever way the road ends up heading" {
@@ -48,7 +32,7 @@ test "the gap is right whichever way the road ends up heading" {
     ("s-l-r-r-r-s", "180° round"),
     ("su", "160 m west, 6 m down"),
   )
-  expect closure_line(screen_after(keys)) == "Open: the start is {gap}"
+  expect typing(keys).closure_line() == "Open: the start is {gap}"
 }
 
 // Walks the map's dotted line, from the road's end to the start, and then turns to face east.
@@ -75,8 +59,8 @@ fn way_back(survey: Survey) -> List<Text> {
 
 test "the screen and the picture give the way back along the dotted line" (sketch: Sketch) {
   design = design_of(built(sketch))
-  var app = App.new(design), session = ui.Session.new((80, 24))
-  parts = way_back(app.editor.survey.value)
+  shown = after(design, "")
+  parts = way_back(shown.app.editor.survey.value)
   expected: Text = if sketch.is_empty() {
     "No track yet"
   } else if parts.is_empty() {
@@ -85,51 +69,51 @@ test "the screen and the picture give the way back along the dotted line" (sketc
     "Open: the start is {parts.join(", ")}"
   }
 
-  expect closure_line(render(edit session, edit app).text()) == expected
+  expect shown.closure_line() == expected
   expect export.svg(design).contains(">{expected}<")
 }
 
 test "a circuit can be closed by hand from the gap" {
-  expect closure_line(screen_after("s++++++hs++++++h")) == "Closed"
+  expect typing("s++++++hs++++++h").closure_line() == "Closed"
 }
 
-test "an oval is closed" { expect screen_after("sllsll").contains("Closed") }
+test "an oval is closed" { expect typing("sllsll").says("Closed") }
 
 test "a piece goes in below the selection, and can be moved" {
-  expect rows_after("sl{up}r") == ["straight 80 m", "medium right", "medium left"]
-  expect rows_after("sl{shift_up}") == ["medium left", "straight 80 m"]
-  expect rows_after("slkJ+k-") == ["tight left", "straight 120 m"]
+  expect typing("sl{up_key}r").titles() == ["straight 80 m", "medium right", "medium left"]
+  expect typing("sl{shift_up_key}").titles() == ["medium left", "straight 80 m"]
+  expect typing("slkJ+k-").titles() == ["tight left", "straight 120 m"]
 }
 
 test "sections are named, nested, mirrored and folded" {
-  expect rows_after("ulgTop\rkgClimb\rjj>k")
+  expect typing("ulgTop\rkgClimb\rjj>k").titles()
     == ["▾ Climb", "  ramp up 6 m", "  ▾ Top", "    medium left"]
-  expect rows_after("hmf") == ["▾ Hairpin", "  tight right", "  tight right"]
-  expect rows_after("in 2\rs") == ["▸ Chicane 2", "straight 80 m"]
+  expect typing("hmf").titles() == ["▾ Hairpin", "  tight right", "  tight right"]
+  expect typing("in 2\rs").titles() == ["▸ Chicane 2", "straight 80 m"]
 }
 
 test "a name that's blank or canceled makes no section" {
-  expect screen_after("sg \r").contains("Name the new section")
-  expect rows_after("sgA{escape}") == ["straight 80 m"]
+  expect typing("sg \r").says("Name the new section")
+  expect typing("sgA{escape_key}").titles() == ["straight 80 m"]
 }
 
 test "a row shows braking, speeds and missing headroom" {
-  expect ui.highlighted_text(frame_after("shs++++++++hs++++++kk")).words().list()
+  expect ui.highlighted_text(typing("shs++++++++hs++++++kk").frame).words().list()
     == ["straight", "400", "m", "brake", "58→58"]
-  expect ui.highlighted_text(frame_after("lllll")).contains(" X ")
-  expect screen_after("lllll").contains("X no headroom in 3 squares")
+  expect ui.highlighted_text(typing("lllll").frame).contains(" X ")
+  expect typing("lllll").says("X no headroom in 3 squares")
 }
 
 test "a refusal is explained until the next key" {
-  expect screen_after("x").contains("There's no track yet.")
-  expect not screen_after("xv").contains("There's no track yet.")
-  expect screen_after("xv").contains("formula car")
+  expect typing("x").says("There's no track yet.")
+  expect not typing("xv").says("There's no track yet.")
+  expect typing("xv").says("formula car")
 }
 
 test "the help fits the screen, and no key has two jobs" {
-  screen = screen_after("?")
-  expect Command.all.all(command => screen.contains("{command.key}  {command.title}"))
-  expect screen.contains("Esc closes") and screen.contains("│ this. ")
+  shown = typing("?")
+  expect Command.all.all(command => shown.says("{command.key}  {command.title}"))
+  expect shown.says("Esc closes") and shown.says("│ this. ")
   expect Set.of(Command.all.map(command => command.key)).size == Command.all.size
 }
 
@@ -147,65 +131,63 @@ test "any keys work at any size" (choices: Choices, columns: u8, rows: u8) {
 }
 
 test "mirroring a bend swings the map round" {
-  expect screen_after("sls").contains("↑") and screen_after("slskm").contains("↓")
+  expect typing("sls").says("↑") and typing("slskm").says("↓")
 }
 
 test "the selection's place and height are shown" {
-  expect screen_after("suu").contains("160–240 m, height 6→12 m")
+  expect typing("suu").says("160–240 m, height 6→12 m")
 }
 
 test "an offer is previewed, and added at the end wherever the selection is" {
-  expect screen_after("sllc").contains("With this run: Closed")
-  expect rows_after("sllkkc\rf")[3..] == ["▾ Closing run", "  fast left", "  tight left"]
-  expect screen_after("sllkkcjj\r").lines().has("Closed")
-  expect screen_after("sllcjj\r") != screen_after("sllc\r")
+  expect typing("sllc").says("With this run: Closed")
+  expect typing("sllkkc\rf").titles()[3..] == ["▾ Closing run", "  fast left", "  tight left"]
+  expect typing("sllkkcjj\r").text().lines().has("Closed")
+  expect typing("sllcjj\r").text() != typing("sllc\r").text()
 }
 
 test "an offer can be declined or undone" {
-  expect screen_after("sllc{escape}") == screen_after("sll")
-  expect screen_after("sllc\rz") == screen_after("sll")
+  expect typing("sllc{escape_key}").text() == typing("sll").text()
+  expect typing("sllc\rz").text() == typing("sll").text()
 }
 
 test "it says why there's nothing to offer" {
-  expect screen_after("c").contains("There's no track yet.")
-  expect screen_after("llllc").contains("already closed")
-  expect screen_after("s{"+".repeat(48)}{"y".repeat(9)}c").contains("too far away")
+  expect typing("c").says("There's no track yet.")
+  expect typing("llllc").says("already closed")
+  expect typing("s{"+".repeat(48)}{"y".repeat(9)}c").says("too far away")
 }
 
 test "a run that would add a clash is shown with a warning" {
-  expect screen_after("s+l-l-s-l-c").count("X too low") > screen_after("sllc").count("X too low")
-  expect screen_after("s+l-l-s-l-c").contains("X no headroom")
+  expect typing("s+l-l-s-l-c").text().count("X too low") > typing("sllc").text().count("X too low")
+  expect typing("s+l-l-s-l-c").says("X no headroom")
 }
 
 test "Z redoes, G dissolves, and Shift with ↓ moves on past a like piece" {
-  expect rows_after("slzZ") == ["straight 80 m", "medium left"]
-  expect rows_after("hG") == ["tight left", "tight left"]
-  expect rows_after("llskk\x1b[1;2B\x1b[1;2B") == ["medium left", "straight 80 m", "medium left"]
+  expect typing("slzZ").titles() == ["straight 80 m", "medium left"]
+  expect typing("hG").titles() == ["tight left", "tight left"]
+  expect typing("llskk{shift_down_key}{shift_down_key}").titles()
+    == ["medium left", "straight 80 m", "medium left"]
 }
 
 const not_saved = "Not saved: the disk is full"
 
 // A section is selected, so that every key that opens a screen or a dialog does so.
-fn unsaved_screen_after(keys: Str) -> Text {
-  design = Design { outline: Outline.section("Pit straight", [:straight(3)]) }
-  var app = App { ..App.new(design), save_warning: not_saved }, session = ui.Session.new((80, 24))
-  session.send_keys(keys, uses_alt: false)
-  render(edit session, edit app).text()
+fn one_section() -> Design {
+  Design { outline: Outline.section("Pit straight", [:straight(3)]) }
 }
 
 test "the warning of a failed save stays while runs are compared" {
-  screen = unsaved_screen_after("c")
-  expect screen.contains("Runs that close it") and screen.contains(not_saved)
+  shown = after(one_section(), "c", not_saved)
+  expect shown.says("Runs that close it") and shown.says(not_saved)
 }
 
 test "no key hides the warning of a failed save" {
-  expect unsaved_screen_after("{each(Command.all).key}").lines().has(not_saved)
+  expect after(one_section(), "{each(Command.all).key}", not_saved).text().lines().has(not_saved)
 }
 
 // Returns the positions in the list of the rows that show a lock.
-fn marked_rows(screen: Str) -> List<Int> {
+fn Outcome.marked_rows(self) -> List<Int> {
   var marked = List<Int>()
-  for at, line in screen.lines()[1..13] {
+  for at, line in @list() {
     if line.contains("*") { marked.push(at) }
   }
 
@@ -213,26 +195,28 @@ fn marked_rows(screen: Str) -> List<Int> {
 }
 
 test "L locks or unlocks the selected row, as a step to undo" {
-  expect marked_rows(screen_after("slL")) == [1] and marked_rows(screen_after("hLf")) == [0]
-  expect screen_after("slLL") == screen_after("sl") and screen_after("slLz") == screen_after("sl")
-  expect screen_after("slLzZ") == screen_after("slL")
-  expect screen_after("L").contains("There's no track yet.")
+  expect typing("slL").marked_rows() == [1] and typing("hLf").marked_rows() == [0]
+  expect typing("slLL").text() == typing("sl").text()
+    and typing("slLz").text() == typing("sl").text()
+  expect typing("slLzZ").text() == typing("slL").text()
+  expect typing("L").says("There's no track yet.")
 }
 
 test "a lock stays with its row, and stops no other key" {
-  expect rows_after("slL+mKys") == ["fast right", "fast right", "straight 80 m", "straight 80 m"]
-  expect marked_rows(screen_after("slL+mKys")) == [0, 1]
-  expect marked_rows(screen_after("hLn 2\rgOuter\r")) == [1]
+  expect typing("slL+mKys").titles()
+    == ["fast right", "fast right", "straight 80 m", "straight 80 m"]
+  expect typing("slL+mKys").marked_rows() == [0, 1]
+  expect typing("hLn 2\rgOuter\r").marked_rows() == [1]
 }
 
 test "a locked row shows * however long its name or deep its nesting" {
   name = each("Long ", "鈴鹿").repeat(20)
-  screen = screen_after("lllllLg{name}\rL{"gA\r".repeat(each(0, 6))}{end_key}")
-  expect marked_rows(screen).size == 2
+  shown = typing("lllllLg{name}\rL{"gA\r".repeat(each(0, 6))}{end_key}")
+  expect shown.marked_rows().size == 2
 }
 
 test "the picture doesn't show locks" {
-  var design = Design { outline: Outline.section("Pit straight", [:straight(3)]) }
+  var design = one_section()
   unlocked = export.svg(design)
   design.outline.toggle_lock(each(0, 1))
   expect export.svg(design) == unlocked
