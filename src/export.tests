@@ -1,4 +1,3 @@
-import crc
 import ./crossing
 import ./piece
 import ./outline { Outline }
@@ -155,9 +154,22 @@ test "two passing places on an X both move" {
   expect are_apart(badges)
 }
 
+const sample_screen: [u8] = embed "expected/ridge.txt"
+const sample_picture: [u8] = embed "expected/ridge.svg"
+
+// Compares a part at a time, so that a failure shows the first one that differs.
+fn expect_same(found: Str, file: [u8], separator: Str) {
+  expected = file.utf8() else panic("the file is text")
+  (found_parts, expected_parts) =
+    (found.split_text(separator).list(), expected.split_text(separator).list())
+  for at in 0..max(found_parts.size, expected_parts.size) {
+    expect found_parts.get(at) == expected_parts.get(at)
+  }
+}
+
 test "the sample's screen and picture, where no mark gives way, keep every byte" {
-  expect crc.crc32(0, after(sample(), "").text()) == 3570528666
-  expect crc.crc32(0, svg(sample())) == 2250714470
+  expect_same(after(sample(), "").text() + "\n", sample_screen, "\n")
+  expect_same(svg(sample()), sample_picture, "<")
 }
 
 // Returns the name and the true place of each badge that may move. Later ones give way.
