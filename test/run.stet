@@ -9,6 +9,9 @@ import settings
 import tasks
 import unix { SignalKind }
 import extra/tui
+import /src/design { Design }
+import /src/outline { Outline }
+import /src/piece { Piece }
 
 // Plays the program's output on `screen`, which is a terminal emulator, until that shows `text`.
 fn wait_for(terminal: net.Conn, edit screen: tui.Pane, text: Str) {
@@ -72,20 +75,57 @@ fn edit_design(file: Str, steps: [(Str, Str)]) {
   if not exec.wait_for_end(child) is :exited(0) { panic("it didn't end cleanly") }
 }
 
-// Returns a design with 10,000 pieces that goes round one oval again and again.
-fn large_design() -> Text {
-  straight = `{"depth":0,"entry":{"piece":{"straight":10}}}`
-  bend = `{"depth":0,"entry":{"piece":{"bend":["left","tight"]}}}`
-  rows = List.filled(2500, "{straight},{bend},{straight},{bend}").join(",")
-  `{"outline":{"rows":[` + rows + "]}}"
+fn save_design(file: Path, pieces: [Piece]) {
+  io.save(file, Design { outline: Outline.of(pieces) }.to_json())
+}
+
+fn repeated(count: Size, pieces: [Piece]) -> List<Piece> {
+  List.filled(count, copy pieces).flatten()
+}
+
+// These 10,000 pieces go round one square again and again.
+fn large_track() -> List<Piece> { repeated(5000, [:straight(10), :bend(:left, :tight)]) }
+
+// The picture of these 30,000 pieces takes longer to draw than a signal allows.
+fn huge_track() -> List<Piece> {
+  repeated(7500, [:straight(50), :bend(:left, :tight), :straight(50), :bend(:right, :tight)])
+}
+
+fn close_a_new_design() {
+  edit_design("designs/track.json", [
+    ("s++++++++h", "Open"),
+    ("c", "With this run"),
+    ("\re", "Exported track.svg"),
+  ])
+  if not io.read_text("work/track.svg").contains(">P1<") { panic("no passing place is marked") }
+  edit_design("designs/track.json", [("", "Closed"), ("x", "Open")])
+}
+
+fn close_a_large_track_with_a_run() {
+  save_design("work/designs/track.json", large_track())
+  edit_design("designs/track.json", [
+    ("", "no headroom in 44 squares"),
+    ("x", "Open"),
+    ("R", "km/h, rolling start"),
+    ("c", "With this run"),
+    ("\re", "Exported track.svg"),
+  ])
+}
+
+fn close_a_large_track_with_a_fit() {
+  save_design("work/designs/track.json", large_track())
+  edit_design("designs/track.json", [
+    ("+", "Open"),
+    ("F", "Piece 1: straight 440→400 m"),
+    ("\r", "\nClosed"),
+  ])
 }
 
 // Presses F on an oval of 1,000 pieces, whose way back ends with `odd_piece`.
-fn fit_within_a_second(odd_piece: Str, answer: Str) {
-  (straight, bends) = (`{"straight":2}`, List.filled(2, `{"bend":["left","medium"]}`))
-  pieces = List.filled(498, straight) + bends + List.filled(497, straight) + [odd_piece] + bends
-  rows = pieces.map(piece => `{"depth":0,"entry":{"piece":` + piece + "}}").join(",")
-  io.save("work/long.json", `{"outline":{"rows":[` + rows + "]}}")
+fn fit_within_a_second(odd_piece: Piece, answer: Str) {
+  (out, back) = (repeated(498, [:straight(2)]), repeated(497, [:straight(2)]) + [odd_piece])
+  bends = repeated(2, [:bend(:left, :medium)])
+  save_design("work/long.json", out + bends + back + bends)
 
   child = start_editing("long.json", [])
   var screen = tui.Pane.new(80, 24, 0)
@@ -95,6 +135,11 @@ fn fit_within_a_second(odd_piece: Str, answer: Str) {
   if Clock.monotonic() - pressed > 1s { panic("F took over a second to show {answer}") }
   Net.close(terminal_of(child))
   _ = exec.wait_for_end(child)
+}
+
+fn answer_fits_quickly() {
+  fit_within_a_second(:straight(5), "Piece 5: straight 80→200 m")
+  fit_within_a_second(:ramp(:up, 2), "No fit of up to three pieces closes it.")
 }
 
 // The limits in package.stet decide which links are followed, and only the built program has them.
@@ -108,8 +153,8 @@ fn edit_through_links() {
 }
 
 // Only a real terminal can be closed, and the limits have to allow the spare.
-fn close_with_unsaved_work() {
-  io.save("work/designs/large.json", large_design())
+fn hang_up_with_unsaved_work() {
+  save_design("work/designs/large.json", large_track())
   file_details.make_symlink("../nowhere", "work/large.unsaved.json")
   child = start_editing("designs/large.json", [])
   io.save("work/designs/large.json", "junk")
@@ -133,17 +178,9 @@ fn end_with_a_pipe_for_a_file() {
   edit_design("piped.unsaved.json", [("", "straight 80 m")])
 }
 
-// Returns a design with 30,000 pieces, whose picture takes longer to draw than a signal allows.
-fn huge_design() -> Text {
-  straight = `{"depth":0,"entry":{"piece":{"straight":50}}}`
-  left = `{"depth":0,"entry":{"piece":{"bend":["left","tight"]}}}`
-  rows = List.filled(7500, "{straight},{left},{straight},{left.replace("left", "right")}").join(",")
-  `{"outline":{"rows":[` + rows + "]}}"
-}
-
 // Replaces the design's file before or after an edit is saved, types keys, and sends a signal.
 fn signal_while_busy(keys: Str, signal: SignalKind, is_saved_first: Bool) {
-  io.save("work/big.json", huge_design())
+  save_design("work/big.json", huge_track())
   io.save("work/big.svg", "earlier")
   names = io.list_names("work")
   child = start_editing("big.json", [])
@@ -181,6 +218,18 @@ fn signal_while_busy(keys: Str, signal: SignalKind, is_saved_first: Bool) {
   if io.list_names("work") != names { panic("a file was left behind") }
 }
 
+fn signal_during_exports() {
+  for signal in [SignalKind.hup, :int, :quit, :term] {
+    for is_saved_first in [false, true] { signal_while_busy("e", signal, is_saved_first) }
+  }
+
+  signal_while_busy("e" + "v".repeat(30), :term, false)
+}
+
+fn signal_during_searches() {
+  for search in ["c", "F"] { signal_while_busy(search, :term, false) }
+}
+
 // Exports a new design and ends with a spare. Only the built program has the limits that they must
 // get past.
 fn export_and_spare(file: Str, name: Str) {
@@ -213,38 +262,15 @@ fn use_long_names() {
 }
 
 fn main() {
-  track = "designs/track.json"
   io.make_folders("work/designs")
-  edit_design(track, [
-    ("s++++++++h", "Open"),
-    ("c", "With this run"),
-    ("\re", "Exported track.svg"),
-  ])
-  if not io.read_text("work/track.svg").contains(">P1<") { panic("no passing place is marked") }
-  edit_design(track, [("", "Closed"), ("x", "Open")])
-
-  io.save("work/designs/track.json", large_design())
-  edit_design(track, [
-    ("", "no headroom in 44 squares"),
-    ("x", "Open"),
-    ("R", "km/h, rolling start"),
-    ("c", "With this run"),
-    ("\re", "Exported track.svg"),
-  ])
-
-  io.save("work/designs/track.json", large_design())
-  edit_design(track, [("+", "Open"), ("F", "Piece 1: straight 440→400 m"), ("\r", "\nClosed")])
-  fit_within_a_second(`{"straight":5}`, "Piece 5: straight 80→200 m")
-  fit_within_a_second(`{"ramp":["up",2]}`, "No fit of up to three pieces closes it.")
-
+  close_a_new_design()
+  close_a_large_track_with_a_run()
+  close_a_large_track_with_a_fit()
+  answer_fits_quickly()
   edit_through_links()
-  close_with_unsaved_work()
+  hang_up_with_unsaved_work()
   end_with_a_pipe_for_a_file()
   use_long_names()
-  for signal in [SignalKind.hup, :int, :quit, :term] {
-    for is_saved_first in [false, true] { signal_while_busy("e", signal, is_saved_first) }
-  }
-
-  signal_while_busy("e" + "v".repeat(30), :term, false)
-  for search in ["c", "F"] { signal_while_busy(search, :term, false) }
+  signal_during_exports()
+  signal_during_searches()
 }
