@@ -3,6 +3,7 @@ import file_details
 import io
 import json
 import unix { SignalKind }
+import extra/tui
 import server/scenarios {
   HostProcess, main_host, read_file, remove_file, set_disk_fault, start_command, wait, write_file,
 }
@@ -10,7 +11,7 @@ import ./design { Design }
 import ./export
 import ./main
 import ./outline { Outline }
-import ./samples { design_of, left, medium_left }
+import ./samples { design_of, left, medium_left, sample }
 import ./speed { Car }
 
 // Runs a scene in which t.json holds one straight of 80 m.
@@ -36,6 +37,12 @@ fn press(window: HostProcess, keys: Str) {
 fn quit(window: HostProcess) -> Int? {
   window.type_text("q")
   window.wait_for_exit(10s)
+}
+
+fn screen_text(window: HostProcess) -> Text {
+  var screen = tui.Pane.new(80, 24, 0)
+  _ = screen.push(window.terminal_output())
+  screen.frame(0).text()
 }
 
 // What's left on the terminal once the editor's screen has gone.
@@ -240,6 +247,21 @@ test "quitting writes a spare if the design's file was replaced" with scenarios 
     write_file("new.json", "junk")
     expect quit(window) == 1 and read_file("new.json") == "junk"
     expect design_in("new.unsaved.json") == straight_and_hairpin()
+  })
+}
+
+test "a save that failed still needs a spare once its edit is undone" with scenarios {
+  with_one_straight(() => {
+    write_file("t.json", sample().to_json())
+    window = open("t.json")
+    write_file("t.json", "junk")
+    for key in ["v", "z"] {
+      press(window, key)
+      expect screen_text(window).contains("Not saved")
+    }
+
+    expect quit(window) == 1 and closing_text(window).contains("t.unsaved.json")
+    expect design_in("t.unsaved.json") == sample() and read_file("t.json") == "junk"
   })
 }
 

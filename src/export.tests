@@ -23,6 +23,16 @@ test "a section's name can't break the picture" {
   expect picture.contains("&lt;b&gt; &amp; ") and not picture.contains("\x01")
 }
 
+test "only the outermost sections that have pieces are named" {
+  var outline = Outline.section("Inner", [:straight(10)])
+  outline.group(0, "Outer")
+  outline.unfold_around(2)
+  _ = outline.append(Outline.section("Empty", []))
+  _ = outline.append(Outline.section("Folded", [left]))
+  picture = svg(Design { outline })
+  expect ["Outer", "Inner", "Empty", "Folded"].map(name => picture.count(name)) == [1, 0, 0, 1]
+}
+
 test "a bridge is drawn after the road under it, whichever is driven first" {
   slope = each(piece.Slope.all)
   pieces: List<Piece> = [

@@ -9,6 +9,8 @@ pub const up_key = "\x1b[A"
 pub const shift_up_key = "\x1b[1;2A"
 pub const shift_down_key = "\x1b[1;2B"
 pub const end_key = "\x1b[F"
+pub const delete_key = "\x1b[3~"
+pub const backspace_key = "\x7f"
 pub const escape_key = "\x1b"
 
 // A Session runs the view with no terminal.
@@ -16,13 +18,13 @@ pub fn render(edit session: ui.Session, edit app: App) -> tui.Frame {
   session.render((edit provider) => with ui.View = edit provider { view.show(edit app) })
 }
 
-pub data Outcome { app: App, frame: tui.Frame }
+pub data Outcome { app: App, frame: tui.Frame, has_quit: Bool }
 
 pub fn after(design: Design, keys: Str, save_warning: Str? = none) -> Outcome {
   var app = App { ..App.new(design), save_warning }, session = ui.Session.new((80, 24))
   session.send_keys(keys, uses_alt: false)
   frame = render(edit session, edit app)
-  Outcome { app, frame }
+  Outcome { app, frame, has_quit: session.has_quit() }
 }
 
 // The same, in a new design.
@@ -37,4 +39,11 @@ pub fn Outcome.list(self) -> List<Text> {
   // The sequence's panel keeps its last line for the selection's place and height.
   end = if @says("╭ Sequence") { 13 } else { 14 }
   @text().lines()[1..end].map(line => line.split_text("│").list()[1].trim_suffix("┃").trim_end())
+}
+
+// The titles in that list, without the columns to their right.
+pub fn Outcome.titles(self) -> List<Text> {
+  @list()
+    .filter(line => not line.is_empty())
+    .map(line => line.char_list().first_items(21).map(char => "{char}").join("").trim_end())
 }

@@ -8,13 +8,6 @@ import ./screen {
 
 fn Outcome.closure_line(self) -> Text { @text().lines()[21] }
 
-// The first column of the sequence.
-fn Outcome.titles(self) -> List<Text> {
-  @list()
-    .filter(line => not line.is_empty())
-    .map(line => line.char_list().first_items(21).map(char => "{char}").join("").trim_end())
-}
-
 test "the screen lists the pieces and measures the gap" {
   shown = typing("su")
   expect shown.says("straight 80 m") and shown.says("ramp up 6 m")

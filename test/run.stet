@@ -230,15 +230,20 @@ fn signal_during_searches() {
   for search in ["c", "F"] { signal_while_busy(search, :term, false) }
 }
 
-// Exports a new design and ends with a spare. Only the built program has the limits that they must
-// get past.
-fn export_and_spare(file: Str, name: Str) {
+// Exports a new design, replaces its file from outside, adds a piece and quits. Returns the last of
+// the output, and how the program ended.
+fn export_and_lose_file(file: Str) -> (Text, exec.StopResult) {
   child = start_editing(file, [("se", "Exported")])
   path: Path = "work"
   io.save(path.inside(file) else panic("it's a relative path"), "junk")
   terminal_of(child).add("sq".bytes)
-  output = read_to_end(terminal_of(child))
-  _ = exec.wait_for_end(child)
+  output = read_to_end(terminal_of(child)).utf8_lossy()
+  (output, exec.wait_for_end(child))
+}
+
+// Only the built program has the limits that a picture and a spare must get past.
+fn export_and_spare(file: Str, name: Str) {
+  (output, _) = export_and_lose_file(file)
   if output.contains("Limits") or not output.contains("{name}.unsaved.json") {
     panic("a NAME of {name.size} bytes got no spare")
   }
@@ -261,6 +266,21 @@ fn use_long_names() {
   }
 }
 
+// The design's file takes all 255 bytes, so there's room for a picture's name but not a spare's.
+fn end_with_a_name_too_long_for_a_spare() {
+  name = "x".repeat(250)
+  earlier = io.list_names("work")
+  (output, ending) = export_and_lose_file("{name}.json")
+  if ending is not :exited(1) { panic("it didn't exit with 1") }
+  if output.contains("Limits") or output.count(`"straight":2`) != 2 {
+    panic("it didn't print the design cleanly: {output.last_bytes(1000)}")
+  }
+
+  if not io.read("work/{name}.svg").starts_with("<svg") { panic("it isn't a picture") }
+  added = io.list_names("work").filter(file => not earlier.has(file))
+  if added != ["{name}.json", "{name}.svg"] { panic("it left {added}") }
+}
+
 fn main() {
   io.make_folders("work/designs")
   close_a_new_design()
@@ -271,6 +291,7 @@ fn main() {
   hang_up_with_unsaved_work()
   end_with_a_pipe_for_a_file()
   use_long_names()
+  end_with_a_name_too_long_for_a_spare()
   signal_during_exports()
   signal_during_searches()
 }
