@@ -7,7 +7,9 @@ import tasks
 import terminal
 import extra/term_ui as ui
 import ./app { App }
-import ./storage { DesignFile }
+import ./storage/design_file { DesignFile }
+import ./storage/picture
+import ./storage/spare
 import ./view
 
 // Designs a race circuit from straights, bends and ramps, and keeps it in FILE. Press ? for the
@@ -50,7 +52,8 @@ fn export_if_asked(edit state: State) {
   // Until the design's file exists, the export can't tell whether it's the picture's by another
   // name.
   if state.needs_saving() { state.save() }
-  state.app.notice = ("Exported {state.file.export(state.app.editor.design.value, wait_to_export)}") catch e {
+  design = state.app.editor.design.value
+  state.app.notice = ("Exported {picture.save(state.file, design, wait_to_export)}") catch e {
     "Not exported: {e}"
   }
 
@@ -77,23 +80,23 @@ fn run_on_screen(edit state: State) -> ui.Ending {
 // the terminal.
 fn keep_work(edit state: State) -> Bool {
   claim if result { DesignFile.save_last returned _ }
-  claim if not result { DesignFile.save_spare returned _ or Console.print called }
-  claim before DesignFile.save_spare(_, kept) {
+  claim if not result { spare.save returned _ or Console.print called }
+  claim before spare.save(_, kept) {
     DesignFile.save_last failed and kept == old state.app.editor.design.value
   }
 
-  claim before Console.print(_) { DesignFile.save_spare failed }
+  claim before Console.print(_) { spare.save failed }
 
   design = state.app.editor.design
   state.file.save_last(design, wait_at_end) catch problem {
-    spare = state.file.save_spare(design.value) catch e {
+    name = spare.save(state.file, design.value) catch e {
       Console.print(design.to_json())
       Log.line("circuit: can't save the design, so it's printed above: {problem}")
       Log.line("circuit: can't write a spare either: {e}")
       return false
     }
 
-    Log.line("circuit: can't save the design, so it's in {spare}: {problem}")
+    Log.line("circuit: can't save the design, so it's in {name}: {problem}")
     return false
   }
 
