@@ -91,7 +91,7 @@ test "a design that arrives once the picture is drawn is refused too" {
   run_as_written()
   name = each("track", long_name) + ".svg"
   io.save("./{name}", straight(2).to_json())
-  expect save_picture(name, "<svg/>", forever) fails WouldReplace.another_design
+  expect save_unless_design(name, "<svg/>", forever) fails WouldReplace.another_design
   expect Fs.files[name] == straight(2).to_json() and Fs.files.size == 1
 }
 
