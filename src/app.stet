@@ -3,7 +3,7 @@ import unicode
 import ./closing { Closing }
 import ./design { Design }
 import ./editor { Change, Editor, Refusal }
-import ./fitter
+import ./fit_search
 import ./fitting { Fitting }
 import ./outline { Outline, Resize }
 import ./pose
@@ -71,9 +71,9 @@ pub fn App.offer_to_fit(edit self) {
   // An open track is only refused if it has no fit.
   spec rows = old @editor.design.outline.rows
   claim every fit: List<Resize> {
-    if fitter.is_fit(rows, fit) { succeeds or @editor.survey.is_closed }
+    if fit_search.is_fit(rows, fit) { succeeds or @editor.survey.is_closed }
   } by {
-    fitter.fit_needs_heading(rows, fit)
+    fit_search.fit_needs_heading(rows, fit)
   }
 
   claim identical(@editor, old @editor)

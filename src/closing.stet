@@ -1,10 +1,10 @@
 // Choosing among the runs that would close the circuit, with a preview of the selected one.
-import ./closer { Offer }
+import ./run_search { Run }
 import ./survey { Survey }
 
 pub type Closing {
   track: Frozen<Survey>,
-  pub readonly offers: List<Offer>,
+  pub readonly offers: List<Run>,
   pub readonly selected: Size,
   // The track with the selected run added.
   pub readonly preview: Frozen<Survey>,
@@ -12,7 +12,7 @@ pub type Closing {
 
 // Returns none if there's nothing to offer.
 pub fn Closing.of(take track: Frozen<Survey>) -> Closing? {
-  offers = closer.offers(track.pieces)
+  offers = run_search.offers(track.pieces)
   preview = preview_of(track.value, try offers.first())
   Closing { track, offers, selected: 0, preview }
 }
@@ -26,6 +26,6 @@ pub fn Closing.select(edit self, at: Size) {
 // The range of the preview's pieces that are new.
 pub fn Closing.added_pieces(self) -> (Size, Size) { (@track.pieces.size, @preview.pieces.size) }
 
-fn preview_of(track: Survey, offer: Offer) -> Frozen<Survey> {
+fn preview_of(track: Survey, offer: Run) -> Frozen<Survey> {
   Frozen.of(Survey.of(track.pieces + offer.pieces, track.car, track.start))
 }

@@ -1,6 +1,6 @@
 // Choosing among the fits that would close the circuit, with a preview of the selected one.
 import ./design { Design }
-import ./fitter { Fit, is_fit }
+import ./fit_search { Fit, is_fit }
 import ./outline { Resize, pieces_in, resized }
 import ./survey { Survey }
 
@@ -21,7 +21,7 @@ pub fn Fitting.of(take design: Frozen<Design>) -> Fitting? {
     none => every fit: List<Resize> { not is_fit(old design.outline.rows, fit) }
   }
 
-  offers = fitter.offers(design.outline)
+  offers = fit_search.offers(design.outline)
   preview = preview_of(design.value, try offers.first())
   Fitting { design, offers, selected: 0, preview }
 }

@@ -1,4 +1,4 @@
-part of closer
+part of run_search
 
 // To show that the search finds a run, the proof follows one: it has the bends that `all_round`
 // gives, ramps only at the last moment, and has no leg that's longer than a piece can be.

@@ -12,7 +12,7 @@ import ./outline {
 import ./piece { Length, Piece, max_length }
 import ./pose { Place, Pose, road_end }
 
-part proofs/fitter
+part proofs/fit_search
 
 const max_changes = 3
 const max_offers = 5

@@ -1,4 +1,4 @@
-part of fitter
+part of fit_search
 
 // The proof has two halves. Resizes close the circuit just when their shifts add up to the gap, and
 // a resize that the search doesn't try can be swapped for one that it does.

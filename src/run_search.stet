@@ -8,7 +8,7 @@ import ./piece { Curve, Piece, Side, level_meters, max_length }
 import ./pose { Heading, Pose }
 import ./speed
 
-part proofs/closer
+part proofs/run_search
 
 const max_bends = 4
 const max_pieces = 12
@@ -18,7 +18,7 @@ const max_offers = 5
 const detours = [1, 2, 4]
 
 // `has_clash` means that the run would add a crossing without enough headroom.
-pub data Offer { pieces: List<Piece>, meters: Int, has_clash: Bool }
+pub data Run { pieces: List<Piece>, meters: Int, has_clash: Bool }
 
 pub fn closes(track: [Piece], run: [Piece]) -> Bool { pose.is_closed(track + run) }
 
@@ -42,7 +42,7 @@ spec fn are_best_first(runs: [List<Piece>]) -> Bool {
 }
 
 // There are at most 5, each with different bends, and the best comes first.
-spec fn is_shortlist(found: [Offer]) -> Bool {
+spec fn is_shortlist(found: [Run]) -> Bool {
   found.size <= 5 and every j in 0..found.size {
     every i in 0..j {
       is_as_good(found[i].pieces, found[j].pieces)
@@ -52,7 +52,7 @@ spec fn is_shortlist(found: [Offer]) -> Bool {
 }
 
 // A run is only passed over for one with the same bends that's as good, or for 5 that all are.
-spec fn is_matched(run: [Piece], found: [Offer]) -> Bool {
+spec fn is_matched(run: [Piece], found: [Run]) -> Bool {
   (any offer in found {
     bends_of(offer.pieces) == bends_of(run) and is_as_good(offer.pieces, run)
   }) or (found.size == 5 and every offer in found { is_as_good(offer.pieces, run) })
@@ -60,7 +60,7 @@ spec fn is_matched(run: [Piece], found: [Offer]) -> Bool {
 
 // Returns the runs with the fewest pieces, and then the shortest. Runs with a clash are only
 // offered if no other was found. No two offers have the same bends.
-pub fn offers(track: [Piece]) -> List<Offer> {
+pub fn offers(track: [Piece]) -> List<Run> {
   claim every offer in result { closes(track, offer.pieces) }
   claim every offer in result {
     is_short(offer.pieces) and offer.meters == centimeters(offer.pieces) / 100
@@ -88,7 +88,7 @@ pub fn offers(track: [Piece]) -> List<Offer> {
 }
 
 // Picks the offers from the search's runs. `has_room` says whether a run adds no clash.
-fn choose(runs: [List<Piece>], has_room: fn([Piece]) -> Bool) -> List<Offer> {
+fn choose(runs: [List<Piece>], has_room: fn([Piece]) -> Bool) -> List<Run> {
   proved require are_best_first(runs)
   claim result.is_empty() == runs.is_empty()
   claim every offer in result {
@@ -108,7 +108,7 @@ fn choose(runs: [List<Piece>], has_room: fn([Piece]) -> Bool) -> List<Offer> {
   if found.is_empty() { best(runs, true, _ => true) } else { found }
 }
 
-fn best(runs: [List<Piece>], has_clash: Bool, is_wanted: fn([Piece]) -> Bool) -> List<Offer> {
+fn best(runs: [List<Piece>], has_clash: Bool, is_wanted: fn([Piece]) -> Bool) -> List<Run> {
   proved require are_best_first(runs)
   claim is_shortlist(result)
   claim every offer in result {
@@ -122,7 +122,7 @@ fn best(runs: [List<Piece>], has_clash: Bool, is_wanted: fn([Piece]) -> Bool) ->
     if is_wanted(run) { is_matched(run, result) }
   }
 
-  var found = List<Offer>()
+  var found = List<Run>()
   for at, run in runs {
     invariant is_shortlist(found)
     invariant every offer in found {
@@ -138,7 +138,7 @@ fn best(runs: [List<Piece>], has_clash: Bool, is_wanted: fn([Piece]) -> Bool) ->
       continue
     }
 
-    found.push(Offer { pieces: run, meters: length_of(run) / 100, has_clash })
+    found.push(Run { pieces: run, meters: length_of(run) / 100, has_clash })
   }
 
   found
@@ -190,7 +190,8 @@ fn add_runs(edit runs: Set<List<Piece>>, from: Pose, bends: [Piece]) {
   claim runs.size >= old runs.size
   claim if is_near(from) and bends == all_round(from.heading) { runs.size > 0 }
 
-  // Here and below, `is_sure` picks out the case that's bound to give a run (see proofs/closer).
+  // Here and below, `is_sure` picks out the case that's bound to give a run (see
+  // proofs/run_search).
   spec is_sure = is_near(from) and bends == all_round(from.heading)
   landing = from.after_all(bends)
   if landing.heading != pose.start.heading { return }
