@@ -5,7 +5,7 @@ import ./design { Design }
 import ./editor { Change, Editor, Refusal }
 import ./fit_search
 import ./fitting { Fitting }
-import ./outline { Outline, Resize }
+import ./outline { NewLength, Outline }
 import ./pose
 
 pub type Dialog = help | new_section | rename | closing(Closing) | fitting(Fitting)
@@ -70,7 +70,7 @@ pub fn App.accept_offer(edit self) {
 pub fn App.offer_to_fit(edit self) {
   // An open track is only refused if it has no fit.
   spec rows = old @editor.design.outline.rows
-  claim every fit: List<Resize> {
+  claim every fit: List<NewLength> {
     if fit_search.is_fit(rows, fit) { succeeds or @editor.survey.is_closed }
   } by {
     fit_search.fit_needs_heading(rows, fit)
@@ -89,7 +89,7 @@ pub fn App.offer_to_fit(edit self) {
 
 pub fn App.accept_fit(edit self) {
   some(:fitting(fitting)) = @dialog.take() else panic("only the fits' panel accepts one")
-  @apply(:fit(fitting.offers[fitting.selected].resizes))
+  @apply(:fit(fitting.offers[fitting.selected].new_lengths))
 }
 
 pub fn App.ask_to_export(edit self) {

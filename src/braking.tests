@@ -1,6 +1,6 @@
+import ./physics
 import ./piece
 import ./piece { Piece }
-import ./physics
 import ./samples { Sketch, Track, built, left, oval }
 import ./speed
 import ./speed { Car, Start }

@@ -1,7 +1,7 @@
 // A design while it's being edited, with its selection and its history. There are no ports here.
 import ./design { Design }
 import ./outline {
-  Outline, Resize, Row, Section, copies, is_mirroring, same_but_for_folds, with_lengths,
+  NewLength, Outline, Row, Section, copies, is_mirroring, same_but_for_folds, with_lengths,
 }
 import ./piece { Piece }
 import ./speed { Car }
@@ -23,9 +23,9 @@ pub type Change =
   | ungroup
   | rename(Text)
   | mirror
-  | resize(Int)
+  | resize(Int)  // By so many sizes, up or down.
   | toggle_lock
-  | fit(List<Resize>)
+  | fit(List<NewLength>)
 
 pub table Refusal | message: Str {
   empty           | "There's no track yet."
@@ -108,8 +108,8 @@ pub fn Editor.apply(edit self, change: Change) {
     is_mirroring(old @design.outline.rows, @design.outline.rows, old @selected)
   }
 
-  claim if succeeds and change is :fit(resizes) {
-    @design.outline.rows == with_lengths(old @design.outline.rows, resizes)
+  claim if succeeds and change is :fit(new_lengths) {
+    @design.outline.rows == with_lengths(old @design.outline.rows, new_lengths)
       and @design.car == old @design.car
       and @design.start == old @design.start
       and @selected == old @selected
@@ -231,6 +231,6 @@ fn Version.apply(edit self, change: Change) {
       outline.replace(at, :piece(piece.resized(sizes) else fail Refusal.no_such_size))
     }
     :toggle_lock => outline.toggle_lock(at)
-    :fit(resizes) => outline.resize_all(resizes)
+    :fit(new_lengths) => outline.set_lengths(new_lengths)
   }
 }

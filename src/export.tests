@@ -1,6 +1,6 @@
 import ./crossing
-import ./piece
 import ./outline { Outline }
+import ./piece
 import ./piece { Piece }
 import ./samples {
   Sketch, Tangle, built, crossover, design_of, laps, left, oval, pass_at_start, sample,

@@ -11,7 +11,7 @@ fn locked(pieces: [Piece], rows: [Size] = []) -> Outline {
 // Gives each offer as "row:length" for each of its changes, and then an X if it has a clash.
 fn offered(pieces: [Piece], locks: [Size] = []) -> List<Text> {
   offers(locked(pieces, locks)).map(fit => {
-    changes = fit.resizes.map(resize => "{resize.row}:{resize.length}").join(" ")
+    changes = fit.new_lengths.map(new_length => "{new_length.row}:{new_length.length}").join(" ")
     if fit.has_clash { "{changes} X" } else { changes }
   })
 }
@@ -100,7 +100,7 @@ fn model_offers(outline: Outline, longest: Int = 50) -> List<Fit> {
   }
 
   fits = found.sorted_by(each => (each.0, each.1)).first_items(5).map(((_, set, circuit)) => Fit {
-    resizes: set.map(at => Resize { row: piece_rows[at], length: squares(circuit[at]) }),
+    new_lengths: set.map(at => NewLength { row: piece_rows[at], length: squares(circuit[at]) }),
     has_clash: Survey.of(circuit, :touring, :standing).clash_text() is not none,
   })
 

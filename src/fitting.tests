@@ -69,7 +69,7 @@ test "each of the sample's 35 one-step resizes has a fit of one or two other pie
       var outline = sample().outline
       outline.replace(at, :piece(piece.resized(step) else continue))
       outline.toggle_lock(at)
-      expect fit_search.offers(outline)[0].resizes.size <= 2
+      expect fit_search.offers(outline)[0].new_lengths.size <= 2
       count += 1
     }
   }

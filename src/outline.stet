@@ -11,8 +11,8 @@ pub type Entry = piece(Piece) | section(Section)
 // A lock keeps fits away from the row's whole block.
 pub data Row { depth: Size, entry: Entry, is_locked: Bool = false }
 
-// A new length for the straight or the ramp in a row.
-pub data Resize { row: Size, length: Length }
+// The length that a fit gives to the straight or the ramp in a row.
+pub data NewLength { row: Size, length: Length }
 
 pub type Outline { pub readonly rows: List<Row> = [] }
   where is_well_nested(rows), "a row is deeper than the section above it allows"
@@ -408,22 +408,22 @@ pub fn Row.length(self) -> Length? {
   if @entry is :piece(piece) { piece.length() } else { none }
 }
 
-pub spec fn with_length(rows: [Row], resize: Resize) -> [Row] {
-  :piece(piece) = rows.get(resize.row)?.entry else return rows
-  row = Row { ..rows[resize.row], entry: :piece(piece.with_length(resize.length)) }
-  rows[..resize.row] + [row] + rows[resize.row + 1..]
+pub spec fn with_length(rows: [Row], new_length: NewLength) -> [Row] {
+  :piece(piece) = rows.get(new_length.row)?.entry else return rows
+  row = Row { ..rows[new_length.row], entry: :piece(piece.with_length(new_length.length)) }
+  rows[..new_length.row] + [row] + rows[new_length.row + 1..]
 }
 
-pub spec fn with_lengths(rows: [Row], resizes: [Resize]) -> [Row] {
+pub spec fn with_lengths(rows: [Row], new_lengths: [NewLength]) -> [Row] {
   claim result.size == rows.size
   claim every at, row in rows {
-    result[at] == row or any resize in resizes { resize.row == at }
+    result[at] == row or any new_length in new_lengths { new_length.row == at }
   }
 
   claim every at, row in rows { same_but_for_length(row, result[at]) }
 
-  last = resizes.last() else return rows
-  with_length(with_lengths(rows, resizes[..resizes.size - 1]), last)
+  last = new_lengths.last() else return rows
+  with_length(with_lengths(rows, new_lengths[..new_lengths.size - 1]), last)
 }
 
 pub spec fn same_but_for_length(a: Row, b: Row) -> Bool {
@@ -434,22 +434,23 @@ pub spec fn same_but_for_length(a: Row, b: Row) -> Bool {
   }
 }
 
-pub fn resized(rows: [Row], resizes: [Resize]) -> List<Row> {
-  claim result == with_lengths(rows, resizes)
+// Returns the rows with a fit's lengths.
+pub fn fitted(rows: [Row], new_lengths: [NewLength]) -> List<Row> {
+  claim result == with_lengths(rows, new_lengths)
 
   var changed = copy rows
-  for done, resize in resizes {
-    invariant changed == with_lengths(rows, resizes[..done])
+  for done, new_length in new_lengths {
+    invariant changed == with_lengths(rows, new_lengths[..done])
 
-    :piece(piece) = changed[resize.row].entry else panic("a section has no length")
-    changed[resize.row].entry = :piece(piece.with_length(resize.length))
+    :piece(piece) = changed[new_length.row].entry else panic("a section has no length")
+    changed[new_length.row].entry = :piece(piece.with_length(new_length.length))
   }
 
   changed
 }
 
-pub fn Outline.resize_all(edit self, resizes: [Resize]) {
-  self = Outline.of_rows(resized(@rows, resizes))
+pub fn Outline.set_lengths(edit self, new_lengths: [NewLength]) {
+  self = Outline.of_rows(fitted(@rows, new_lengths))
 }
 
 // Returns the positions of the rows that aren't inside a folded section.

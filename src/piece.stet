@@ -41,7 +41,7 @@ pub fn Piece.label(self) -> Text {
 }
 
 // The label of a straight or a ramp with its new length too, as in "ramp up 12→15 m".
-pub fn Piece.resize_label(self, to: Length) -> Text {
+pub fn Piece.new_length_label(self, to: Length) -> Text {
   match self {
     :straight(from) => "straight {from * square_meters}→{to * square_meters} m"
     :ramp(slope, from) => "ramp {slope.name} {from * level_meters}→{to * level_meters} m"

@@ -1,6 +1,6 @@
 import math { pi }
-import ./piece
 import ./physics
+import ./piece
 import ./samples { Sketch, Track, built, left }
 
 fn shown_speeds(pieces: [Piece], is_closed: Bool = true) -> List<Int> {

@@ -133,8 +133,8 @@ fn fit_list(edit fitting: Fitting) {
     ui.row(() => {
       ui.label("•")
       ui.with_size(height: :fit, (columns, _) => {
-        for resize in fit.resizes {
-          (name, change) = fitting.describe(resize)
+        for new_length in fit.new_lengths {
+          (name, change) = fitting.describe(new_length)
           change_lines(name, change, columns)
         }
 

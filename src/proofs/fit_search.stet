@@ -1,29 +1,29 @@
 part of fit_search
 
-// The proof has two halves. Resizes close the circuit just when their shifts add up to the gap, and
-// a resize that the search doesn't try can be swapped for one that it does.
+// The proof has two halves. New lengths close the circuit just when their shifts add up to the gap,
+// and a new length that the search doesn't try can be swapped for one that it does.
 
 spec data Offset { x: Int, y: Int, level: Int }
 
 spec fn Shift.offset(self) -> Offset { Offset { x: @x, y: @y, level: @level } }
 
-// How far a resize moves the road's end.
-spec fn slide(rows: [Row], resize: Resize) -> Offset {
+// How far a new length moves the road's end.
+spec fn slide(rows: [Row], new_length: NewLength) -> Offset {
   opaque
-  :piece(piece) = rows.get(resize.row)?.entry else return Offset { x: 0, y: 0, level: 0 }
+  :piece(piece) = rows.get(new_length.row)?.entry else return Offset { x: 0, y: 0, level: 0 }
   (ahead, rise) = match piece {
-    :straight(length) => (resize.length - length, 0)
-    :ramp(slope, length) => (resize.length - length, (resize.length - length) * slope.sign)
+    :straight(length) => (new_length.length - length, 0)
+    :ramp(slope, length) => (new_length.length - length, (new_length.length - length) * slope.sign)
     :bend(_, _) => (0, 0)
   }
 
-  heading = end_of(rows[..resize.row]).heading
+  heading = end_of(rows[..new_length.row]).heading
   Offset { x: ahead * heading.x, y: ahead * heading.y, level: rise }
 }
 
-spec fn total_slide(rows: [Row], resizes: [Resize]) -> Offset {
-  last = resizes.last() else return Offset { x: 0, y: 0, level: 0 }
-  (earlier, own) = (total_slide(rows, resizes[..resizes.size - 1]), slide(rows, last))
+spec fn total_slide(rows: [Row], new_lengths: [NewLength]) -> Offset {
+  last = new_lengths.last() else return Offset { x: 0, y: 0, level: 0 }
+  (earlier, own) = (total_slide(rows, new_lengths[..new_lengths.size - 1]), slide(rows, last))
   Offset { x: earlier.x + own.x, y: earlier.y + own.y, level: earlier.level + own.level }
 }
 
@@ -36,20 +36,20 @@ spec fn moved(place: Place, offset: Offset) -> Place {
   }
 }
 
-// A resize moves each joint after it by the same amount, and turns none.
-proof fn one_slides(rows: [Row], resize: Resize, count: Int) {
+// A new length moves each joint after it by the same amount, and turns none.
+proof fn one_slides(rows: [Row], new_length: NewLength, count: Int) {
   require 0 <= count <= rows.size
-  claim end_of(with_length(rows, resize)[..count])
-    == if count > resize.row {
-      moved(end_of(rows[..count]), slide(rows, resize))
+  claim end_of(with_length(rows, new_length)[..count])
+    == if count > new_length.row {
+      moved(end_of(rows[..count]), slide(rows, new_length))
     } else {
       end_of(rows[..count])
     }
 
   if count > 0 {
-    one_slides(rows, resize, count - 1)
+    one_slides(rows, new_length, count - 1)
     one_more_row(rows, count - 1)
-    one_more_row(with_length(rows, resize), count - 1)
+    one_more_row(with_length(rows, new_length), count - 1)
   }
 }
 
@@ -63,15 +63,16 @@ proof fn one_more_row(rows: [Row], at: Int) {
     }
 }
 
-proof fn slides_add(rows: [Row], resizes: [Resize]) {
-  require are_in_lap_order(resizes)
-  claim end_of(with_lengths(rows, resizes)) == moved(end_of(rows), total_slide(rows, resizes))
+proof fn slides_add(rows: [Row], new_lengths: [NewLength]) {
+  require are_in_lap_order(new_lengths)
+  claim end_of(with_lengths(rows, new_lengths))
+    == moved(end_of(rows), total_slide(rows, new_lengths))
   claim every count in 0..rows.size {
-    end_of(with_lengths(rows, resizes)[..count]).heading == end_of(rows[..count]).heading
+    end_of(with_lengths(rows, new_lengths)[..count]).heading == end_of(rows[..count]).heading
   }
 
-  if resizes.last() is some(last) {
-    earlier = resizes[..resizes.size - 1]
+  if new_lengths.last() is some(last) {
+    earlier = new_lengths[..new_lengths.size - 1]
     between = with_lengths(rows, earlier)
     slides_add(rows, earlier)
     one_slides(between, last, rows.size)
@@ -82,40 +83,42 @@ proof fn slides_add(rows: [Row], resizes: [Resize]) {
   }
 }
 
-// Each resize in the Map is allowed, and is under the shift that it makes.
+// Each new length in the Map is allowed, and is under the shift that it makes.
 spec fn is_sound(by_shift: ByShift, rows: [Row]) -> Bool {
-  every shift, resizes in by_shift {
-    are_in_lap_order(resizes) and every resize in resizes {
-      is_allowed(rows, resize) and slide(rows, resize) == shift.offset()
+  every shift, new_lengths in by_shift {
+    are_in_lap_order(new_lengths) and every new_length in new_lengths {
+      is_allowed(rows, new_length) and slide(rows, new_length) == shift.offset()
     }
   }
 }
 
-spec fn is_listed(by_shift: ByShift, resize: Resize) -> Bool {
-  any _, resizes in by_shift { resizes.has(resize) }
+spec fn is_listed(by_shift: ByShift, new_length: NewLength) -> Bool {
+  any _, new_lengths in by_shift { new_lengths.has(new_length) }
 }
 
-// The Map has this resize, or else three others that make the same shift.
-spec fn is_stood_for(by_shift: ByShift, rows: [Row], resize: Resize) -> Bool {
-  any shift, resizes in by_shift {
-    slide(rows, resize) == shift.offset() and (resizes.has(resize) or resizes.size >= 3)
+// The Map has this new length, or else three others that make the same shift.
+spec fn is_stood_for(by_shift: ByShift, rows: [Row], new_length: NewLength) -> Bool {
+  any shift, new_lengths in by_shift {
+    slide(rows, new_length) == shift.offset()
+      and (new_lengths.has(new_length) or new_lengths.size >= 3)
   }
 }
 
-// The Map stands for each allowed resize that comes before this row and length, and has no others.
+// The Map stands for each allowed new length that comes before this row and length, and has no
+// others.
 spec fn is_filled_to(by_shift: ByShift, rows: [Row], row: Int, length: Int) -> Bool {
-  (every _, resizes in by_shift {
-    every resize in resizes { comes_before(resize, row, length) }
+  (every _, new_lengths in by_shift {
+    every new_length in new_lengths { comes_before(new_length, row, length) }
   })
-    and every resize: Resize {
-      if is_allowed(rows, resize) and comes_before(resize, row, length) {
-        is_stood_for(by_shift, rows, resize)
+    and every new_length: NewLength {
+      if is_allowed(rows, new_length) and comes_before(new_length, row, length) {
+        is_stood_for(by_shift, rows, new_length)
       }
     }
 }
 
-spec fn comes_before(resize: Resize, row: Int, length: Int) -> Bool {
-  resize.row < row or (resize.row == row and resize.length < length)
+spec fn comes_before(new_length: NewLength, row: Int, length: Int) -> Bool {
+  new_length.row < row or (new_length.row == row and new_length.length < length)
 }
 
 spec fn is_combination(
@@ -123,43 +126,45 @@ spec fn is_combination(
   rows: [Row],
   gap: Offset,
   count: Int,
-  resizes: [Resize],
+  new_lengths: [NewLength],
 ) -> Bool {
-  resizes.size == count
-    and are_in_lap_order(resizes)
-    and total_slide(rows, resizes) == gap
-    and every resize in resizes { is_listed(by_shift, resize) }
+  new_lengths.size == count
+    and are_in_lap_order(new_lengths)
+    and total_slide(rows, new_lengths) == gap
+    and every new_length in new_lengths { is_listed(by_shift, new_length) }
 }
 
-// A resize in the Map that makes the same shift as this one, and is in neither of two other rows.
+// A new length in the Map that makes the same shift as this one, and is in neither of two other
+// rows.
 spec fn stand_in(
   by_shift: ByShift,
   rows: [Row],
-  resize: Resize,
+  new_length: NewLength,
   taken: Int,
   also_taken: Int,
-) -> Resize {
+) -> NewLength {
   opaque
 
   claim if is_sound(by_shift, rows)
-      and is_stood_for(by_shift, rows, resize)
-      and resize.row != taken
-      and resize.row != also_taken {
+      and is_stood_for(by_shift, rows, new_length)
+      and new_length.row != taken
+      and new_length.row != also_taken {
     is_listed(by_shift, result)
-      and slide(rows, result) == slide(rows, resize)
+      and slide(rows, result) == slide(rows, new_length)
       and result.row != taken
       and result.row != also_taken
   }
 
-  shift = by_shift.keys().first_where(key => key.offset() == slide(rows, resize)) else return resize
-  others = by_shift.get(shift) else return resize
-  others.first_where(other => other.row != taken and other.row != also_taken) else resize
+  shift = by_shift.keys().first_where(key => key.offset() == slide(rows, new_length))
+    else return new_length
+  others = by_shift.get(shift) else return new_length
+  others.first_where(other => other.row != taken and other.row != also_taken) else new_length
 }
 
 // Any fit has one of the same size among the combinations that the search tries.
-proof fn is_in_reach(by_shift: ByShift, rows: [Row], fit: [Resize]) {
+proof fn is_in_reach(by_shift: ByShift, rows: [Row], fit: [NewLength]) {
   require is_sound(by_shift, rows), is_filled_to(by_shift, rows, rows.size, 1), is_fit(rows, fit)
-  claim any other: List<Resize> {
+  claim any other: List<NewLength> {
     is_combination(by_shift, rows, total_slide(rows, fit), fit.size, other)
   }
 
@@ -195,7 +200,7 @@ proof fn is_in_reach(by_shift: ByShift, rows: [Row], fit: [Resize]) {
   prove is_combination(by_shift, rows, gap, 3, three)
 }
 
-proof fn total_of_three(rows: [Row], three: [Resize]) {
+proof fn total_of_three(rows: [Row], three: [NewLength]) {
   require three.size == 3
 
   spec (a, b, c) = (slide(rows, three[0]), slide(rows, three[1]), slide(rows, three[2]))
