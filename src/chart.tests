@@ -1,3 +1,4 @@
+import ./ranges { PieceRange }
 import ./samples { left }
 
 test "the bars rise on a straight, and fall in red before a bend" {
@@ -17,7 +18,8 @@ test "a circle's bars are level, and in the color of a steady speed" {
 test "just the selected ranges are highlighted" {
   var frame = Frame.new((4, 2))
   survey = Survey.of([left, left, left, left], :touring, :standing)
-  draw(edit frame, survey, [survey.steps_of(0, 1), survey.steps_of(2, 3)])
+  selected = [PieceRange { first: 0, end: 1 }, PieceRange { first: 2, end: 3 }]
+  draw(edit frame, survey, selected.map(pieces => survey.steps_of(pieces)))
   expect frame.runs()[1].map(run => run.style.background == map.selection_background)
     == [true, false, true, false]
 }

@@ -1,4 +1,5 @@
 // Choosing among the runs that would close the circuit, with a preview of the selected one.
+import ./ranges { PieceRange }
 import ./run_search { Run }
 import ./survey { Survey }
 
@@ -24,7 +25,9 @@ pub fn Closing.select(edit self, at: Size) {
 }
 
 // The range of the preview's pieces that are new.
-pub fn Closing.added_pieces(self) -> (Size, Size) { (@track.pieces.size, @preview.pieces.size) }
+pub fn Closing.added_pieces(self) -> PieceRange {
+  PieceRange { first: @track.pieces.size, end: @preview.pieces.size }
+}
 
 fn preview_of(track: Survey, offer: Run) -> Frozen<Survey> {
   Frozen.of(Survey.of(track.pieces + offer.pieces, track.car, track.start))

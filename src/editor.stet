@@ -4,6 +4,7 @@ import ./outline {
   NewLength, Outline, Row, Section, copies, is_mirroring, same_but_for_folds, with_lengths,
 }
 import ./piece { Piece }
+import ./ranges { PieceRange }
 import ./speed { Car }
 import ./survey { Survey }
 
@@ -84,8 +85,9 @@ pub fn Editor.select(edit self, row: Size) {
   @selected = row
 }
 
-pub fn Editor.selected_pieces(self) -> (Size, Size) {
-  if @design.outline.rows.is_empty() { (0, 0) } else { @design.outline.pieces_of(@selected) }
+pub fn Editor.selected_pieces(self) -> PieceRange {
+  if @design.outline.rows.is_empty() { return PieceRange { first: 0, end: 0 } }
+  @design.outline.pieces_of(@selected)
 }
 
 pub fn Editor.apply(edit self, change: Change) {

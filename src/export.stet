@@ -5,6 +5,7 @@ import ./badges
 import ./design { Design }
 import ./outline { pieces_in }
 import ./pose
+import ./ranges { PieceRange, StepRange }
 import ./speed
 import ./survey { Point, Survey, center_of }
 
@@ -96,8 +97,8 @@ fn caption(survey: Survey) -> List<(Str, Text)> {
   lines
 }
 
-// The steps from `first` up to `end`, which are all drawn alike.
-data Stretch { first: Size, end: Size, level: Int, is_braking: Bool }
+// Steps that are all drawn alike.
+data Stretch { steps: StepRange, level: Int, is_braking: Bool }
 
 fn stretches(survey: Survey) -> List<Stretch> {
   var found = List<Stretch>(), joint = pose.start
@@ -107,9 +108,9 @@ fn stretches(survey: Survey) -> List<Stretch> {
       + step.part * (joint.after(step.piece).level - joint.level) / speed.step_count(step.piece)
     is_braking = survey.efforts[at] == :brake
     if found.last() is some(last) and last.level == level and last.is_braking == is_braking {
-      found[found.size - 1].end = at + 1
+      found[found.size - 1].steps.end = at + 1
     } else {
-      found.push(Stretch { first: at, end: at + 1, level, is_braking })
+      found.push(Stretch { steps: StepRange { first: at, end: at + 1 }, level, is_braking })
     }
   }
 
@@ -135,7 +136,7 @@ fn road(survey: Survey, width: F64) -> List<Html> {
 }
 
 fn stroke(survey: Survey, stretch: Stretch, color: Str, width: F64, cap: Str) -> Html {
-  points = survey.line[stretch.first..stretch.end + 1].map(point => {
+  points = survey.line[stretch.steps.first..stretch.steps.end + 1].map(point => {
     (x, y) = place(point)
     "{x},{y}"
   })
@@ -149,11 +150,11 @@ fn section_names(design: Design, survey: Survey, letter: F64) -> List<Html> {
   for at, row in design.outline.rows {
     if row.depth > 0 { continue }
     count = pieces_in(design.outline.rows[at..design.outline.block_end(at)]).size
-    (first, end) = survey.steps_of(pieces_before, pieces_before + count)
+    steps = survey.steps_of(PieceRange { first: pieces_before, end: pieces_before + count })
     pieces_before += count
     :section(section) = row.entry else continue
-    if first < end {
-      names.push(name_beside(survey, (first + end) / 2, section.name, letter))
+    if not steps.is_empty() {
+      names.push(name_beside(survey, (steps.first + steps.end) / 2, section.name, letter))
     }
   }
 

@@ -2,6 +2,7 @@
 import ./design { Design }
 import ./fit_search { Fit, is_fit }
 import ./outline { NewLength, fitted, pieces_in }
+import ./ranges { PieceRange }
 import ./survey { Survey }
 
 pub type Fitting {
@@ -33,7 +34,7 @@ pub fn Fitting.select(edit self, at: Size) {
 }
 
 // Returns a range for each of the preview's pieces that the selected fit changes.
-pub fn Fitting.changed_pieces(self) -> List<(Size, Size)> {
+pub fn Fitting.changed_pieces(self) -> List<PieceRange> {
   @offers[@selected].new_lengths.map(new_length => @design.outline.pieces_of(new_length.row))
 }
 
@@ -47,8 +48,7 @@ pub fn Fitting.describe(self, new_length: NewLength) -> (Text, Text) {
     return (section.name, change)
   }
 
-  (position, _) = outline.pieces_of(new_length.row)
-  ("Piece {position + 1}", change)
+  ("Piece {outline.pieces_of(new_length.row).first + 1}", change)
 }
 
 fn preview_of(design: Design, fit: Fit) -> Frozen<Survey> {

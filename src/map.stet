@@ -2,6 +2,7 @@
 import extra/tui { Frame, Style }
 import ./braking { Effort }
 import ./pose { Heading }
+import ./ranges { StepRange }
 import ./survey { Point, Survey, center_of }
 
 pub table effort_color(effort: Effort) -> tui.Color {
@@ -65,8 +66,7 @@ type Cell { dots: u8 = 0, effort: Effort? = none, is_selected: Bool = false }
 
 const dot_bits: [[u8; 4]; 2] = [[0x01, 0x02, 0x04, 0x40], [0x08, 0x10, 0x20, 0x80]]
 
-// `selected` has ranges of steps.
-pub fn draw(edit frame: Frame, survey: Survey, selected: [(Size, Size)]) {
+pub fn draw(edit frame: Frame, survey: Survey, selected: [StepRange]) {
   if frame.columns == 0 or frame.rows == 0 { return }
   projection = Projection.new(survey, frame.columns, frame.rows)
   for at, cell in road_cells(survey, selected, projection) {
@@ -85,7 +85,7 @@ pub fn draw(edit frame: Frame, survey: Survey, selected: [(Size, Size)]) {
   draw_marks(edit frame, survey, projection)
 }
 
-fn road_cells(survey: Survey, selected: [(Size, Size)], projection: Projection) -> List<Cell> {
+fn road_cells(survey: Survey, selected: [StepRange], projection: Projection) -> List<Cell> {
   columns = projection.width / 2
   var cells = List.filled(columns * (projection.height / 4), Cell {})
   if not survey.is_closed {
@@ -99,7 +99,7 @@ fn road_cells(survey: Survey, selected: [(Size, Size)], projection: Projection) 
       edit cell = cells[y / 4 * columns + x / 2]
       cell.dots |= dot_bits[x % 2][y % 4]
       if cell.effort != :brake { cell.effort = effort }
-      if selected.any(range => range.0 <= at < range.1) { cell.is_selected = true }
+      if selected.any(range => range.has(at)) { cell.is_selected = true }
     })
   }
 

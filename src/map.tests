@@ -1,7 +1,7 @@
 import ./piece { Piece }
 import ./samples { Sketch, Tangle, built, crossover, laps, left, pass_at_start }
 
-fn drawn(pieces: [Piece], selected: [(Size, Size)] = []) -> Frame {
+fn drawn(pieces: [Piece], selected: [StepRange] = []) -> Frame {
   var frame = Frame.new((36, 8))
   draw(edit frame, Survey.of(pieces, :touring, :standing), selected)
   frame
@@ -28,14 +28,15 @@ test "an open end points the way that it faces" {
 }
 
 test "only the selected steps are highlighted" {
-  frame = drawn([:straight(4), left, :straight(2)], selected: [(19, 23)])
+  frame = drawn([:straight(4), left, :straight(2)], selected: [StepRange { first: 19, end: 23 }])
   lit = frame.runs()
     .flat_map(row => row.filter(run => run.style.background == selection_background))
   expect 2 <= lit.size <= 3 and lit.all(run => run.text.char_count() == 1)
 }
 
 test "the road between two selected ranges isn't highlighted" {
-  lit = drawn([:straight(10)], selected: [(4, 8), (20, 24)])
+  selected = [StepRange { first: 4, end: 8 }, StepRange { first: 20, end: 24 }]
+  lit = drawn([:straight(10)], selected)
     .runs()
     .flat_map(row => row.filter(run => run.style.background == selection_background))
   expect lit.size == 2
@@ -49,7 +50,7 @@ test "a bridge isn't drawn as a clash" {
 test "every clash has an X on it, however small the map" (sketch: Sketch, width: u8, height: u8) {
   survey = Survey.of(built(sketch), :touring, :standing)
   var frame = Frame.new((width % 60 + 1, height % 20 + 1))
-  draw(edit frame, survey, [(0, survey.steps.size)])
+  draw(edit frame, survey, [StepRange { first: 0, end: survey.steps.size }])
   lines = frame.text().lines().map(line => line.char_list())
   projection = Projection.new(survey, frame.columns, frame.rows)
   for at, tile in survey.tiles {

@@ -4,6 +4,7 @@
 // it.
 import json { Json }
 import ./piece { Length, Piece }
+import ./ranges { PieceRange }
 
 pub data Section { name: Text, is_folded: Bool = false }
 pub type Entry = piece(Piece) | section(Section)
@@ -152,10 +153,11 @@ pub fn Outline.block_end(self, at: Size) -> Size {
   end
 }
 
-// Returns the range of pieces in a row's block.
-pub fn Outline.pieces_of(self, at: Size) -> (Size, Size) {
+// Returns the pieces in a row's block.
+pub fn Outline.pieces_of(self, at: Size) -> PieceRange {
   first = @rows[..at].count(row => row.entry is :piece(_))
-  (first, first + @rows[at..@block_end(at)].count(row => row.entry is :piece(_)))
+  count = @rows[at..@block_end(at)].count(row => row.entry is :piece(_))
+  PieceRange { first, end: first + count }
 }
 
 pub fn Outline.parent(self, at: Size) -> Size? {

@@ -3,6 +3,7 @@ import extra/term_ui as ui
 import ./design { Design }
 import ./outline { Outline }
 import ./piece { Piece }
+import ./ranges { PieceRange, StepRange }
 import ./samples { Track }
 import ./screen { after, end_key, typing }
 import ./speed { km_per_hour }
@@ -69,12 +70,13 @@ test "a lock and an X don't cut a row short" {
 fn check_last_row(pieces: [Piece], depth: Size, is_locked: Bool) {
   outcome = after(nested(pieces, depth, is_locked), end_key)
   (survey, last) = (outcome.app.editor.survey, pieces.size - 1)
-  (first, end) = survey.steps_of(last, last + 1)
+  last_piece = PieceRange { first: last, end: last + 1 }
+  StepRange { first, end } = survey.steps_of(last_piece)
   speeds = survey.squared_speeds.map(squared => km_per_hour(squared))
 
   var expected = pieces[last].label()
   if is_locked { expected += " *" }
-  if survey.has_clash_in(last, last + 1) { expected += " X" }
+  if survey.has_clash_in(last_piece) { expected += " X" }
   if survey.efforts[first..end].has(:brake) { expected += " brake" }
   expected += " {speeds[first]}→{speeds[end % speeds.size]}"
 

@@ -5,6 +5,7 @@ import ./crossing { Crossing, Square, Tile }
 import ./ground
 import ./piece { Piece, square_meters }
 import ./pose { Pose }
+import ./ranges { PieceRange, StepRange }
 import ./speed { Car, Start, Step }
 
 // A place on the ground, in meters east and north of the middle of the first square.
@@ -149,17 +150,20 @@ pub fn Survey.squares_with(self, kind: Crossing) -> Set<Square> {
   squares
 }
 
-// Returns the range of steps that belong to the pieces from `first` up to `end`.
-pub fn Survey.steps_of(self, first: Int, end: Int) -> (Size, Size) {
-  (
-    @steps.partition_point(step => step.position < first),
-    @steps.partition_point(step => step.position < end),
-  )
+pub fn Survey.steps_of(self, pieces: PieceRange) -> StepRange {
+  StepRange {
+    first: @steps.partition_point(step => step.position < pieces.first),
+    end: @steps.partition_point(step => step.position < pieces.end),
+  }
 }
 
-pub fn Survey.has_clash_in(self, first: Int, end: Int) -> Bool {
-  from = @tiles.partition_point(tile => tile.piece < first)
-  @crossings[from..@tiles.partition_point(tile => tile.piece < end)].has(:clash)
+pub fn Survey.has_clash_in(self, pieces: PieceRange) -> Bool {
+  from = @tiles.partition_point(tile => tile.piece < pieces.first)
+  @crossings[from..@tiles.partition_point(tile => tile.piece < pieces.end)].has(:clash)
+}
+
+pub fn Survey.has_braking_in(self, steps: StepRange) -> Bool {
+  @efforts[steps.first..steps.end].has(:brake)
 }
 
 // The distance from the start line to a step.

@@ -14,14 +14,16 @@ test "an oval is summed up" {
   survey = Survey.of(oval(10, :tight), :touring, :standing)
   expect survey.closure_text() == "Closed" and survey.clash_text() is none
   expect survey.lap_text() == "925 m in 30.5 s, 2 passing places"
-  expect survey.steps_of(1, 3) == (40, 46)
+  expect survey.steps_of(PieceRange { first: 1, end: 3 }) == StepRange { first: 40, end: 46 }
 }
 
 test "a clash is put down to both of its pieces" {
   survey =
     Survey.of([:straight(3), left, left, :straight(1), left, :straight(2)], :touring, :standing)
   expect survey.clash_text() == "no headroom in 1 square"
-  expect survey.has_clash_in(0, 1) and survey.has_clash_in(5, 6) and not survey.has_clash_in(1, 5)
+  expect survey.has_clash_in(PieceRange { first: 0, end: 1 })
+  expect survey.has_clash_in(PieceRange { first: 5, end: 6 })
+  expect not survey.has_clash_in(PieceRange { first: 1, end: 5 })
 }
 
 test "the sample is a closed circuit with a bridge" {

@@ -11,6 +11,7 @@ import ./map
 import ./outline { Row }
 import ./piece { level_meters }
 import ./pose
+import ./ranges { PieceRange, StepRange }
 import ./speed
 import ./survey { Survey }
 
@@ -88,9 +89,9 @@ fn fitting_screen(edit app: App) {
   if ui.is_pressed(:escape) or ui.is_pressed(:char('q')) { app.dialog = none }
 }
 
-// Puts a list beside the map and above the chart, which both highlight ranges of pieces.
-fn panels(take survey: Frozen<Survey>, pieces: [(Size, Size)], title: Str, list: fn()) {
-  steps = pieces.map(((first, end)) => survey.steps_of(first, end))
+// Puts a list beside the map and above the chart.
+fn panels(take survey: Frozen<Survey>, highlighted: [PieceRange], title: Str, list: fn()) {
+  steps = highlighted.map(pieces => survey.steps_of(pieces))
   ui.row(height: :fill, () => {
     ui.panel(title, width: :fixed(list_width), list)
     ui.panel("Map", width: :fill, () => {
@@ -167,23 +168,23 @@ fn sequence(edit editor: Editor) {
 // The map is flat, so this is where heights are read.
 fn selection_text(editor: Editor) -> Text {
   survey = editor.survey.value
-  (first_piece, end_piece) = editor.selected_pieces()
-  (first, end) = survey.steps_of(first_piece, end_piece)
-  entry = pose.start.after_all(survey.pieces[..first_piece]).level * level_meters
-  exit = pose.start.after_all(survey.pieces[..end_piece]).level * level_meters
-  "{survey.meters_to(first)}–{survey.meters_to(end)} m, height {entry}→{exit} m"
+  pieces = editor.selected_pieces()
+  steps = survey.steps_of(pieces)
+  entry = pose.start.after_all(survey.pieces[..pieces.first]).level * level_meters
+  exit = pose.start.after_all(survey.pieces[..pieces.end]).level * level_meters
+  "{survey.meters_to(steps.first)}–{survey.meters_to(steps.end)} m, height {entry}→{exit} m"
 }
 
 fn sequence_row(editor: Editor, at: Size) {
   row = editor.design.outline.rows[at]
   survey = editor.survey.value
-  (first_piece, end_piece) = editor.design.outline.pieces_of(at)
-  (first, end) = survey.steps_of(first_piece, end_piece)
+  pieces = editor.design.outline.pieces_of(at)
+  steps = survey.steps_of(pieces)
   var details = List<(Text, Style)>()
   if row.is_locked { details.push(("*", Style { color: :cyan, bold: true })) }
-  if survey.has_clash_in(first_piece, end_piece) { details.push(("X", alarm)) }
-  if survey.efforts[first..end].has(:brake) { details.push(("brake", Style { color: :red })) }
-  details.push((speed_change(survey, first, end).pad_start(7), Style {}))
+  if survey.has_clash_in(pieces) { details.push(("X", alarm)) }
+  if survey.has_braking_in(steps) { details.push(("brake", Style { color: :red })) }
+  details.push((speed_change(survey, steps).pad_start(7), Style {}))
 
   // A section's name may be cut short, but a piece's description takes a line to itself instead.
   title = row_title(row)
@@ -214,10 +215,11 @@ fn row_title(row: Row) -> Text {
 }
 
 // The speeds on entering and leaving a range of steps, in km/h.
-fn speed_change(survey: Survey, first: Size, end: Size) -> Text {
-  if first == end { return "" }
-  entry = speed.km_per_hour(survey.squared_speeds[first])
-  exit = speed.km_per_hour(survey.squared_speeds[speed.next(end - 1, survey.squared_speeds.size)])
+fn speed_change(survey: Survey, steps: StepRange) -> Text {
+  if steps.is_empty() { return "" }
+  entry = speed.km_per_hour(survey.squared_speeds[steps.first])
+  exit =
+    speed.km_per_hour(survey.squared_speeds[speed.next(steps.end - 1, survey.squared_speeds.size)])
   "{entry}→{"{exit}".pad_end(3)}"
 }
 
