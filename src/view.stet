@@ -4,21 +4,14 @@ import extra/tui { Style }
 import ./app { App }
 import ./chart
 import ./closing { Closing }
-import ./editor { Editor }
 import ./fitting { Fitting }
 import ./keys { Command }
 import ./map
-import ./outline { Row }
-import ./piece { level_meters }
-import ./pose
-import ./ranges { PieceRange, StepRange }
+import ./ranges { PieceRange }
+import ./sequence
 import ./speed
 import ./survey { Survey }
-
-const list_width = 37
-const row_width = list_width - 3  // The borders and the scroll bar take the rest.
-const muted = Style { dim: true }
-const alarm = Style { color: :red, bold: true }
+import ./widgets { alarm, list_width, muted, selectable }
 
 pub fn show(edit app: App) {
   ui.intercept_keys(_ => {
@@ -46,7 +39,7 @@ fn editing_screen(edit app: App) {
     app.editor.survey,
     [app.editor.selected_pieces()],
     "Sequence",
-    () => sequence(edit app.editor),
+    () => sequence.show(edit app.editor),
   )
   status(app.editor.survey.value, "")
   if app.notice.is_empty() {
@@ -106,14 +99,6 @@ fn panels(take survey: Frozen<Survey>, highlighted: [PieceRange], title: Str, li
   })
 }
 
-// A list in which k and j move the selection too.
-fn selectable(name: Str, count: Size, selected: Size, item: fn(Size)) -> Size {
-  at = ui.list(name, count, selected, item: item)
-  if ui.is_pressed(:char('k')) and at > 0 { return at - 1 }
-  if ui.is_pressed(:char('j')) and at + 1 < count { return at + 1 }
-  at
-}
-
 fn offer_list(edit closing: Closing) {
   closing.select(selectable("offers", closing.offers.size, closing.selected, at => {
     offer = closing.offers[at]
@@ -151,76 +136,6 @@ fn change_lines(name: Str, change: Str, columns: Size) {
   if tui.display_width(line) <= columns { return ui.label(line) }
   ui.label("{name}:")
   ui.label("  {change}")
-}
-
-fn sequence(edit editor: Editor) {
-  visible = editor.design.outline.visible_rows()
-  if visible.is_empty() {
-    return ui.text("Press s for a straight, l or r for a bend, and u or d for a ramp.")
-  }
-
-  before = visible.find(editor.selected) else panic("the selection is never folded away")
-  after = selectable("rows", visible.size, before, at => sequence_row(editor, visible[at]))
-  editor.select(visible[after])
-  ui.label(selection_text(editor), style: muted)
-}
-
-// The map is flat, so this is where heights are read.
-fn selection_text(editor: Editor) -> Text {
-  survey = editor.survey.value
-  pieces = editor.selected_pieces()
-  steps = survey.steps_of(pieces)
-  entry = pose.start.after_all(survey.pieces[..pieces.first]).level * level_meters
-  exit = pose.start.after_all(survey.pieces[..pieces.end]).level * level_meters
-  "{survey.meters_to(steps.first)}–{survey.meters_to(steps.end)} m, height {entry}→{exit} m"
-}
-
-fn sequence_row(editor: Editor, at: Size) {
-  row = editor.design.outline.rows[at]
-  survey = editor.survey.value
-  pieces = editor.design.outline.pieces_of(at)
-  steps = survey.steps_of(pieces)
-  var details = List<(Text, Style)>()
-  if row.is_locked { details.push(("*", Style { color: :cyan, bold: true })) }
-  if survey.has_clash_in(pieces) { details.push(("X", alarm)) }
-  if survey.has_braking_in(steps) { details.push(("brake", Style { color: :red })) }
-  details.push((speed_change(survey, steps).pad_start(7), Style {}))
-
-  // A section's name may be cut short, but a piece's description takes a line to itself instead.
-  title = row_title(row)
-  width = tui.display_width(title) + details.sum(detail => 1 + tui.display_width(detail.0))
-  takes_two_lines = row.entry is :piece(_) and width > row_width
-  if takes_two_lines { ui.label(title) }
-  ui.row(gap: 1, () => {
-    style = Style { bold: row.entry is :section(_) }
-    ui.label(if takes_two_lines { "" } else { title }, style: style, width: :fill)
-    for detail in details { ui.label(detail.0, style: detail.1) }
-  })
-}
-
-// Past this depth a row shows its depth as a number, which leaves room for its title.
-const deepest_indent = 4
-
-fn row_title(row: Row) -> Text {
-  indent = if row.depth > deepest_indent {
-    "{row.depth}› ".pad_start(2 * deepest_indent + 2)
-  } else {
-    "  ".repeat(row.depth)
-  }
-
-  match row.entry {
-    :piece(piece) => "{indent}{piece.label()}"
-    :section(section) => "{indent}{if section.is_folded { "▸" } else { "▾" }} {section.name}"
-  }
-}
-
-// The speeds on entering and leaving a range of steps, in km/h.
-fn speed_change(survey: Survey, steps: StepRange) -> Text {
-  if steps.is_empty() { return "" }
-  entry = speed.km_per_hour(survey.squared_speeds[steps.first])
-  exit =
-    speed.km_per_hour(survey.squared_speeds[speed.next(steps.end - 1, survey.squared_speeds.size)])
-  "{entry}→{"{exit}".pad_end(3)}"
 }
 
 fn status(survey: Survey, prefix: Str) {

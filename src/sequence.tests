@@ -1,9 +1,7 @@
 // What a piece's row in the sequence says, however deep it is.
-import extra/term_ui as ui
 import ./design { Design }
 import ./outline { Outline }
 import ./piece { Piece }
-import ./ranges { PieceRange, StepRange }
 import ./samples { Track }
 import ./screen { after, end_key, typing }
 import ./speed { km_per_hour }
