@@ -1,17 +1,19 @@
 // The state of the interface: the editor, and whatever is being said or asked.
 import unicode
-import ./closing { Closing }
+import ./comparison { Comparison }
 import ./design { Design }
 import ./editor { Change, Editor, Refusal }
 import ./fit_search
-import ./fitting { Fitting }
-import ./outline { NewLength, Outline }
+import ./outline { NewLength }
 import ./pose
 
-pub type Dialog = help | new_section | rename | closing(Closing) | fitting(Fitting)
+// These pop up over the editor's screen.
+pub type Dialog = help | new_section | rename
 
 pub data App {
   editor: Editor,
+  // While there's one, its screen takes the place of the editor's.
+  comparison: Comparison? = none,
   dialog: Dialog? = none,
   typed_name: Text = "",
   // This is shown until the next key.
@@ -56,18 +58,13 @@ pub fn App.accept_name(edit self) {
   @dialog = none
 }
 
-pub fn App.offer_to_close(edit self) {
+pub fn App.offer_runs(edit self) {
   if @editor.survey.pieces.is_empty() { fail Refusal.empty }
   if @editor.survey.is_closed { fail Refusal.already_closed }
-  @dialog = :closing(Closing.of(@editor.survey) else fail Refusal.too_far)
+  @comparison = Comparison.of_runs(@editor.design) else fail Refusal.too_far
 }
 
-pub fn App.accept_offer(edit self) {
-  some(:closing(closing)) = @dialog.take() else panic("only the offers' panel accepts one")
-  @apply(:append(Outline.section("Closing run", closing.offers[closing.selected].pieces)))
-}
-
-pub fn App.offer_to_fit(edit self) {
+pub fn App.offer_fits(edit self) {
   // An open track is only refused if it has no fit.
   spec rows = old @editor.design.outline.rows
   claim every fit: List<NewLength> {
@@ -78,18 +75,18 @@ pub fn App.offer_to_fit(edit self) {
 
   claim identical(@editor, old @editor)
   claim if succeeds {
-    @dialog is some(:fitting(fitting)) and fitting.design == @editor.design
+    @comparison is some(comparison) and comparison.has_fits_of(@editor.design.value)
   }
 
   if @editor.survey.pieces.is_empty() { fail Refusal.empty }
   if @editor.survey.is_closed { fail Refusal.already_closed }
   if @editor.survey.end.heading != pose.start.heading { fail Refusal.wrong_heading }
-  @dialog = :fitting(Fitting.of(@editor.design) else fail Refusal.no_fit)
+  @comparison = Comparison.of_fits(@editor.design) else fail Refusal.no_fit
 }
 
-pub fn App.accept_fit(edit self) {
-  some(:fitting(fitting)) = @dialog.take() else panic("only the fits' panel accepts one")
-  @apply(:fit(fitting.offers[fitting.selected].new_lengths))
+pub fn App.accept_offer(edit self) {
+  comparison = @comparison.take() else panic("only a comparison's screen accepts an offer")
+  @apply(comparison.selected_offer().change())
 }
 
 pub fn App.ask_to_export(edit self) {

@@ -83,8 +83,8 @@ fn run(edit app: App, command: Command) {
     :fold => app.editor.toggle_fold()
     :undo => app.editor.undo()
     :redo => app.editor.redo()
-    :close => app.offer_to_close()
-    :fit => app.offer_to_fit()
+    :close => app.offer_runs()
+    :fit => app.offer_fits()
     :lock => app.apply(:toggle_lock)
     :car => app.apply(:next_car)
     :start => app.switch_start()

@@ -3,15 +3,15 @@ import extra/term_ui as ui
 import extra/tui { Style }
 import ./app { App }
 import ./chart
-import ./closing { Closing }
-import ./fitting { Fitting }
+import ./comparison { Offer }
 import ./keys { Command }
 import ./map
+import ./offer_list
 import ./ranges { PieceRange }
 import ./sequence
 import ./speed
 import ./survey { Survey }
-import ./widgets { alarm, list_width, muted, selectable }
+import ./widgets { alarm, list_width, muted }
 
 pub fn show(edit app: App) {
   ui.intercept_keys(_ => {
@@ -19,15 +19,10 @@ pub fn show(edit app: App) {
     false
   })
 
-  match app.dialog {
-    some(:closing(_)) => closing_screen(edit app)
-    some(:fitting(_)) => fitting_screen(edit app)
-    else => editing_screen(edit app)
-  }
-
+  if app.comparison is none { editing_screen(edit app) } else { comparison_screen(edit app) }
   if app.save_warning is some(warning) { ui.label(warning, style: alarm) }
   match app.dialog {
-    none | some(:closing(_)) | some(:fitting(_)) => {}
+    none => {}
     some(:help) => help_dialog(edit app)
     some(:new_section) => name_dialog(edit app, "Name the new section")
     some(:rename) => name_dialog(edit app, "Rename the section")
@@ -54,32 +49,28 @@ fn editing_screen(edit app: App) {
   keys.handle(edit app)
 }
 
-fn closing_screen(edit app: App) {
-  some(:closing(closing)) = edit app.dialog else panic("the caller checked")
-  panels(
-    closing.preview,
-    [closing.added_pieces()],
-    "Runs that close it",
-    () => offer_list(edit closing),
-  )
-  status(closing.preview.value, "With this run: ")
-  ui.label("↑↓ compare  Enter add this run  Esc cancel", style: muted)
-  if ui.is_pressed(:enter) { app.accept_offer() }
-  if ui.is_pressed(:escape) or ui.is_pressed(:char('q')) { app.dialog = none }
+data Wording { title: Text, noun: Text, verb: Text }
+
+fn wording_for(offer: Offer) -> Wording {
+  match offer {
+    :run(_) => Wording { title: "Runs that close it", noun: "run", verb: "add" }
+    :fit(_) => Wording { title: "Fits that close it", noun: "fit", verb: "apply" }
+  }
 }
 
-fn fitting_screen(edit app: App) {
-  some(:fitting(fitting)) = edit app.dialog else panic("the caller checked")
+fn comparison_screen(edit app: App) {
+  some(comparison) = edit app.comparison else panic("the caller checked")
+  Wording { title, noun, verb } = wording_for(comparison.selected_offer())
   panels(
-    fitting.preview,
-    fitting.changed_pieces(),
-    "Fits that close it",
-    () => fit_list(edit fitting),
+    comparison.preview,
+    comparison.changed_pieces(),
+    title,
+    () => offer_list.show(edit comparison),
   )
-  status(fitting.preview.value, "With this fit: ")
-  ui.label("↑↓ compare  Enter apply this fit  Esc cancel", style: muted)
-  if ui.is_pressed(:enter) { app.accept_fit() }
-  if ui.is_pressed(:escape) or ui.is_pressed(:char('q')) { app.dialog = none }
+  status(comparison.preview.value, "With this {noun}: ")
+  ui.label("↑↓ compare  Enter {verb} this {noun}  Esc cancel", style: muted)
+  if ui.is_pressed(:enter) { app.accept_offer() }
+  if ui.is_pressed(:escape) or ui.is_pressed(:char('q')) { app.comparison = none }
 }
 
 // Puts a list beside the map and above the chart.
@@ -97,45 +88,6 @@ fn panels(take survey: Frozen<Survey>, highlighted: [PieceRange], title: Str, li
   ui.panel("Speed, up to {fastest} km/h{survey.start_suffix()}", height: :percent(25), () => {
     ui.canvas((edit frame) => chart.draw(edit frame, survey.value, steps))
   })
-}
-
-fn offer_list(edit closing: Closing) {
-  closing.select(selectable("offers", closing.offers.size, closing.selected, at => {
-    offer = closing.offers[at]
-    ui.row(() => {
-      size = offer.pieces.size.with_noun("piece", "pieces")
-      ui.label("{size}, {offer.meters} m", style: Style { bold: true }, width: :fill)
-      if offer.has_clash { ui.label("X too low", style: alarm) }
-    })
-
-    ui.column(padding: (2, 0), () => ui.text(offer.pieces.map(piece => piece.label()).join(", ")))
-  }))
-}
-
-// A bullet begins each fit.
-fn fit_list(edit fitting: Fitting) {
-  fitting.select(selectable("fits", fitting.offers.size, fitting.selected, at => {
-    fit = fitting.offers[at]
-    ui.row(() => {
-      ui.label("•")
-      ui.with_size(height: :fit, (columns, _) => {
-        for new_length in fit.new_lengths {
-          (name, change) = fitting.describe(new_length)
-          change_lines(name, change, columns)
-        }
-
-        if fit.has_clash { ui.label("X too low", style: alarm) }
-      })
-    })
-  }))
-}
-
-// A long name gets a line to itself, so that it never hides the lengths.
-fn change_lines(name: Str, change: Str, columns: Size) {
-  line = "{name}: {change}"
-  if tui.display_width(line) <= columns { return ui.label(line) }
-  ui.label("{name}:")
-  ui.label("  {change}")
 }
 
 fn status(survey: Survey, prefix: Str) {

@@ -1,5 +1,7 @@
 // Fits and locks as the designer meets them, by her keys and on an 80 by 24 screen.
 import json
+import ./design { Design }
+import ./fit_search
 import ./map
 import ./outline { Outline }
 import ./samples { sample }
