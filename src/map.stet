@@ -1,7 +1,7 @@
 // Draws the track from above in Braille dots, with north at the top. All of it always fits.
 import extra/tui { Frame, Style }
 import ./braking { Effort }
-import ./pose { Heading }
+import ./map_marks { Mark, Position }
 import ./ranges { StepRange }
 import ./survey { Point, Survey, center_of }
 
@@ -13,19 +13,25 @@ pub table effort_color(effort: Effort) -> tui.Color {
 
 pub const selection_background = tui.Color.numbered(238)
 
-pub table Mark | symbol: Str | title: Str | style: Style {
-  start        | "S"         | "start"    | Style { color: :black, background: :white }
-  brake        | "B"         | "brake"    | Style { color: :red, bold: true }
-  pass         | "P"         | "pass"     | Style { color: :black, background: :cyan }
-  bridge       | "="         | "bridge"   | Style { color: :blue, bold: true }
-  clash        | "X"         | "too low"  | Style { color: :white, background: :red, bold: true }
+table symbol_of(mark: Mark) -> Str {
+  :start         => "S"
+  :brake         => "B"
+  :pass          => "P"
+  :bridge        => "="
+  :clash         => "X"
+  :arrow(:east)  => "→"
+  :arrow(:north) => "↑"
+  :arrow(:west)  => "←"
+  :arrow(:south) => "↓"
 }
 
-table arrow(heading: Heading) -> Str {
-  :east  => "→"
-  :north => "↑"
-  :west  => "←"
-  :south => "↓"
+table style_of(mark: Mark) -> Style {
+  :start    => Style { color: :black, background: :white }
+  :brake    => Style { color: :red, bold: true }
+  :pass     => Style { color: :black, background: :cyan }
+  :bridge   => Style { color: :blue, bold: true }
+  :clash    => Style { color: :white, background: :red, bold: true }
+  :arrow(_) => Style { bold: true }
 }
 
 // This stops a short track from being blown up to fill the map.
@@ -50,6 +56,11 @@ fn Projection.dot(self, point: Point) -> (Int, Int) {
   x = F64(@width) / 2.0 + (point.x - @middle.x) * @dots_per_meter
   y = F64(@height) / 2.0 - (point.y - @middle.y) * @dots_per_meter
   (x.to_int_clamped(0, @width - 1), y.to_int_clamped(0, @height - 1))
+}
+
+fn Projection.position(self, point: Point) -> Position {
+  (x, y) = @dot(point)
+  Position { column: x / 2, row: y / 4 }
 }
 
 // Visits every `spacing`th dot of a line.
@@ -82,7 +93,10 @@ pub fn draw(edit frame: Frame, survey: Survey, selected: [StepRange]) {
     frame.put(at % frame.columns, at / frame.columns, "{braille}", style)
   }
 
-  draw_marks(edit frame, survey, projection)
+  marks = map_marks.place(survey, frame.columns, frame.rows, point => projection.position(point))
+  for at, mark in marks {
+    frame.put(at.column, at.row, symbol_of(mark), style_of(mark))
+  }
 }
 
 fn road_cells(survey: Survey, selected: [StepRange], projection: Projection) -> List<Cell> {
@@ -106,74 +120,16 @@ fn road_cells(survey: Survey, selected: [StepRange], projection: Projection) -> 
   cells
 }
 
-// A cell's column and row.
-type Position = (Int, Int)
-
-fn Projection.position(self, point: Point) -> Position {
-  (x, y) = @dot(point)
-  (x / 2, y / 4)
-}
-
-// Returns the cells around one that are on the map, nearest first.
-fn Projection.around(self, home: Position) -> List<Position> {
-  [(-1, 0), (1, 0), (0, -1), (0, 1), (-1, -1), (1, -1), (-1, 1), (1, 1)]
-    .map(((across, down)) => (home.0 + across, home.1 + down))
-    .filter(((column, row)) => 0 <= column < @width / 2 and 0 <= row < @height / 4)
-}
-
-fn draw_marks(edit frame: Frame, survey: Survey, projection: Projection) {
-  end: Position? = if survey.is_closed {
-    none
-  } else {
-    projection.position(survey.line[survey.steps.size])
-  }
-
-  marks = place_marks(survey, projection, end)
-  for (column, row), mark in marks { frame.put(column, row, mark.symbol, mark.style) }
-  if end is some(at) and may_cover(marks.get(at)) {
-    frame.put(at.0, at.1, arrow(survey.end.heading), Style { bold: true })
-  }
-}
-
-fn may_cover(mark: Mark?) -> Bool { mark is none | some(:brake) | some(:bridge) }
-
-// `end` is where an open road has its arrow.
-fn place_marks(survey: Survey, projection: Projection, end: Position?) -> Map<Position, Mark> {
-  var marks = Map<Position, Mark>()
-  for zone in survey.zones { marks[projection.position(survey.line[zone.first])] = :brake }
-  for square in survey.squares_with(:bridge) {
-    marks[projection.position(center_of(square))] = :bridge
-  }
-
-  for square in survey.squares_with(:clash) {
-    marks[projection.position(center_of(square))] = :clash
-  }
-
-  var giving_way = List<(Position, Mark)>()
-  start = projection.position(survey.line[0])
-  if may_cover(marks.get(start)) { marks[start] = :start } else { giving_way.push((start, :start)) }
-  for zone in survey.passing_places() {
-    home = projection.position(survey.line[zone.first])
-    if home != end and may_cover(marks.get(home)) {
-      marks[home] = :pass
-    } else {
-      giving_way.push((home, :pass))
-    }
-  }
-
-  // These move last, so that none takes the cell of a mark that needn't move. An empty cell is
-  // better than a B's or an ='s.
-  for (home, mark) in giving_way {
-    room = projection.around(home).filter(at => at != end and may_cover(marks.get(at)))
-    if room.min_by(at => marks.has(at)) is some(best) { marks[best] = mark }
-  }
-
-  marks
-}
-
 pub fn legend() -> List<tui.Run> {
-  Mark.all.flat_map(mark => [
-    tui.Run { text: mark.symbol, style: mark.style },
-    tui.Run { text: " {mark.title} ", style: Style { dim: true } },
+  titles: List<(Mark, Str)> = [
+    (:start, "start"),
+    (:brake, "brake"),
+    (:pass, "pass"),
+    (:bridge, "bridge"),
+    (:clash, "too low"),
+  ]
+  titles.flat_map(((mark, title)) => [
+    tui.Run { text: symbol_of(mark), style: style_of(mark) },
+    tui.Run { text: " {title} ", style: Style { dim: true } },
   ])
 }
