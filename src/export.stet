@@ -40,7 +40,7 @@ pub fn svg(design: Design) -> Text {
     captions.push(label(Point { x: corner.x + 2.0 * letter, y }, line, color))
   }
 
-  (x, y) = place(corner)
+  (x, y) = coordinates(corner)
   picture: Html = """
     <svg xmlns="http://www.w3.org/2000/svg" viewBox="{x} {y} {number(width)} {number(height)}"
       font-family="sans-serif" font-size="{number(letter)}">
@@ -69,10 +69,10 @@ fn side_margin(design: Design) -> F64 {
 fn number(value: F64) -> Text { value.to_fixed(1) }
 
 // In SVG, y grows downward.
-fn place(point: Point) -> (Text, Text) { (number(point.x), number(0.0 - point.y)) }
+fn coordinates(point: Point) -> (Text, Text) { (number(point.x), number(0.0 - point.y)) }
 
 fn label(point: Point, text: Str, color: Str, anchor: Str = "start") -> Html {
-  (x, y) = place(point)
+  (x, y) = coordinates(point)
   "<text x='{x}' y='{y}' dy='0.35em' text-anchor='{anchor}' fill='{color}'>{text}</text>"
 }
 
@@ -137,7 +137,7 @@ fn road(survey: Survey, width: F64) -> List<Html> {
 
 fn stroke(survey: Survey, stretch: Stretch, color: Str, width: F64, cap: Str) -> Html {
   points = survey.line[stretch.steps.first..stretch.steps.end + 1].map(point => {
-    (x, y) = place(point)
+    (x, y) = coordinates(point)
     "{x},{y}"
   })
 
@@ -179,27 +179,48 @@ fn name_beside(survey: Survey, step: Size, name: Str, letter: F64) -> Html {
   label(Point { x: from.x + left_x * reach, y: from.y + left_y * reach }, name, ink, anchor)
 }
 
+// `home` is the true place of what the badge marks.
+data Badge { text: Text, color: Str, home: Point }
+
+fn clash_badges(survey: Survey) -> List<Badge> {
+  survey.squares_with(:clash)
+    .map(square => Badge { text: "X", color: clash_color, home: center_of(square) })
+}
+
+// Each of these gives way to the clashes, and to those before it.
+fn movable_badges(survey: Survey) -> List<Badge> {
+  var movable: List<Badge> = [Badge { text: "S›", color: ink, home: survey.line[0] }]
+  for index, zone in survey.passing_places() {
+    movable.push(Badge { text: "P{index + 1}", color: pass_color, home: survey.line[zone.first] })
+  }
+
+  movable
+}
+
 // Later shapes cover earlier ones. Lines go under every badge, and a stuck badge goes under those
 // that it should have given way to.
 fn marks(survey: Survey, letter: F64) -> List<Html> {
-  clashes = survey.squares_with(:clash).map(square => center_of(square))
-  homes = [survey.line[0]] + survey.passing_places().map(zone => survey.line[zone.first])
-  placements = badges.place(clashes, homes, letter, spot => is_inside(survey, spot, letter))
+  (clashes, movable) = (clash_badges(survey), movable_badges(survey))
+  placements = badges.place(
+    clashes.map(badge => badge.home),
+    movable.map(badge => badge.home),
+    letter,
+    spot => is_inside(survey, spot, letter),
+  )
 
   var lines = List<Html>(), stuck = List<Html>(), clear = List<Html>()
-  for index, home in homes {
-    (text, color): (Text, Str) = if index == 0 { ("S›", ink) } else { ("P{index}", pass_color) }
+  for index, badge in movable {
     match placements[index] {
-      :in_place => clear.push(badge(home, text, color, letter))
-      :stuck => stuck.push(badge(home, text, color, letter))
+      :in_place => clear.push(badge.drawn_at(badge.home, letter))
+      :stuck => stuck.push(badge.drawn_at(badge.home, letter))
       :moved(spot) => {
-        lines.push(thin_line(spot, home, color, letter))
-        clear.push(badge(spot, text, color, letter))
+        lines.push(thin_line(spot, badge.home, badge.color, letter))
+        clear.push(badge.drawn_at(spot, letter))
       }
     }
   }
 
-  lines + stuck.reversed() + clear + clashes.map(point => badge(point, "X", clash_color, letter))
+  lines + stuck.reversed() + clear + clashes.map(badge => badge.drawn_at(badge.home, letter))
 }
 
 // A badge may go into the margin, but not as far as the picture's edge or its caption.
@@ -209,11 +230,11 @@ fn is_inside(survey: Survey, center: Point, letter: F64) -> Bool {
 }
 
 fn thin_line(from: Point, to: Point, color: Str, letter: F64) -> Html {
-  ((x1, y1), (x2, y2)) = (place(from), place(to))
+  ((x1, y1), (x2, y2)) = (coordinates(from), coordinates(to))
   "<line x1='{x1}' y1='{y1}' x2='{x2}' y2='{y2}' stroke='{color}' stroke-width='{number(letter / 6.0)}'/>"
 }
 
-fn badge(point: Point, text: Str, color: Str, letter: F64) -> Html {
-  (x, y) = place(point)
-  "<circle cx='{x}' cy='{y}' r='{number(letter)}' fill='{color}'/>{label(point, text, "white", "middle")}"
+fn Badge.drawn_at(self, center: Point, letter: F64) -> Html {
+  (x, y) = coordinates(center)
+  "<circle cx='{x}' cy='{y}' r='{number(letter)}' fill='{@color}'/>{label(center, @text, "white", "middle")}"
 }
