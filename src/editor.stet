@@ -8,6 +8,8 @@ import ./ranges { PieceRange }
 import ./speed { Car }
 import ./survey { Survey }
 
+part proofs/editor
+
 // Most changes apply to the selected row, and to all that's inside it.
 pub type Change =
   | add(Outline)
@@ -72,7 +74,7 @@ spec fn Editor.earlier(self) -> [Design] { @past.map(version => version.design) 
 spec fn Editor.later(self) -> [Design] { @future.map(version => version.design) }
 
 pub fn Editor.new(take design: Design) -> Editor {
-  survey = Survey.of(design.pieces(), design.car, design.start)
+  survey = design.survey()
   Editor { design: Frozen.of(design), selected: 0, survey: Frozen.of(survey) }
 }
 
@@ -171,24 +173,10 @@ pub fn Editor.redo(edit self) {
   @show(later.value)
 }
 
-// Whatever the edit, undo brings back the design from before it, and redo the one from after.
-pub fn can_be_undone(take editor: Editor, change: Change) -> Bool {
-  claim result
-
-  before = editor.design
-  editor.apply(change) catch _ { return editor.design == before }
-  after = editor.design
-  if after == before { return true }
-  editor.undo() catch _ { return false }
-  if editor.design != before { return false }
-  editor.redo() catch _ { return false }
-  editor.design == after
-}
-
 fn Editor.version(self) -> Version { Version { design: @design.value, selected: @selected } }
 
 fn Editor.show(edit self, take version: Version) {
-  @survey = Frozen.of(Survey.of(version.design.pieces(), version.design.car, version.design.start))
+  @survey = Frozen.of(version.design.survey())
   @selected = version.selected
   @design = Frozen.of(version.design)
 }

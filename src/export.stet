@@ -26,7 +26,7 @@ const column_width = 0.65  // A wide character takes two columns.
 const name_offset = 1.8
 
 pub fn svg(design: Design) -> Text {
-  survey = Survey.of(design.pieces(), design.car, design.start)
+  survey = design.survey()
   (low, high) = (survey.southwest, survey.northeast)
   letter = max(max(high.x - low.x, high.y - low.y), 400.0) / 60.0
   lines = caption(survey)

@@ -27,7 +27,6 @@ test "a clash is put down to both of its pieces" {
 }
 
 test "the sample is a closed circuit with a bridge" {
-  design = sample()
-  survey = Survey.of(design.pieces(), design.car, design.start)
+  survey = sample().survey()
   expect survey.is_closed and survey.clash_text() is none and survey.squares_with(:bridge).size == 1
 }
