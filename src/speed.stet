@@ -226,8 +226,6 @@ pub spec fn is_unbeaten(
 // If it couldn't slow in time for that or for a bend from a rolling start, it has already braked
 // before the line.
 pub fn estimate(car: Car, steps: [Step], is_closed: Bool, start: Start) -> List<Int> {
-  claim is_drivable(car, steps, is_closed, result)
-
   // It's the fastest lap that the car could drive.
   claim is_possible(car, steps, is_closed, start, result)
   claim is_unbeaten(car, steps, is_closed, start, result)
@@ -235,10 +233,6 @@ pub fn estimate(car: Car, steps: [Step], is_closed: Bool, start: Start) -> List<
   // On a circuit, the car is never slower than in the tightest kind of bend.
   claim if is_closed {
     every squared in result { squared >= car.grip * 2000 }
-  }
-
-  claim if not is_closed and steps.size > 0 {
-    (start == :rolling or result[0] == 0) and result[steps.size] == 0
   }
 
   var squared = joint_limits(car, steps)

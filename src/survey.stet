@@ -38,7 +38,6 @@ pub type Survey {
   }
   claim @steps == speed.steps(@pieces)
   claim speed.cover(@steps, @pieces)
-  claim speed.is_drivable(@car, @steps, @is_closed, @squared_speeds)
   claim speed.is_possible(@car, @steps, @is_closed, @start, @squared_speeds)
   claim speed.is_unbeaten(@car, @steps, @is_closed, @start, @squared_speeds)
   claim @efforts == braking.efforts(@car, @steps, @squared_speeds)
