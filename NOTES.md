@@ -16,40 +16,53 @@ None.
    - Keeping my work never overwrites a file that the program can't read, a file that someone else or another window changed, or an earlier spare. An export never replaces a design.
 
 ## Other rules
-- A square of the grid is 40 m, a ramp rises 3 m in each square, and a crossing needs 6 m of headroom. Every bend is a right angle.
-- A crossing is any grid square that the road's center line passes through twice. That errs on the side of marking: two wide bends that share a square are marked even if they don't touch, and a ramp fills its square from its foot to its top. So a ramp exactly 6 m above another is marked.
-- On an open track, the car stops where the road ends. A standing start is from rest. A closed circuit gets a flying lap.
-- A rolling start crosses the line at racing pace, or below it when a bend or the road's end needs that. The car has then braked before the line: the touring car shows 58→58 if the first piece is a tight bend, and 151→0 on a lone straight of 80 m.
-- Nothing before an open track's start line counts. Braking that's under way there is a zone that begins at the line, with no run before it, so it's never a passing place.
-- A design with no pieces isn't an open track, so its chart doesn't say "rolling start". The status line never does.
-- Like `v`, `R` does nothing while runs or fits are being compared.
+These add to SPEC.md and README.md.
+
+### The track
+- A square of the grid is 40 m, and a ramp rises 3 m in each square. A straight or a ramp is 1 to 50 squares long. Every bend is a right angle, with a radius of 20 m (tight), 60 m (medium), 100 m (fast) or 140 m (sweeping).
 - The track starts at height 0, heading east, and may go below that height.
-- The gap is measured on the ground, from the middle of the road's far end to the middle of the start line: the two ends of the map's dotted line. It can be an odd multiple of 20 m. It's given as east or west, north or south, height and then the turn, and a part that's zero is left out. The screen and the picture give the same gap.
-- A straight or a ramp is 1 to 50 squares long. Bends have a radius of 20 m (tight), 60 m (medium), 100 m (fast) or 140 m (sweeping).
+- A crossing is any square that the road's center line passes through twice, even for two wide bends that don't touch.
+- The gap is measured on the ground, from the middle of the road's far end to the middle of the start line: the two ends of the map's dotted line. It can be an odd multiple of 20 m. The screen and the picture both give it as east or west, north or south, height and then the turn, and leave out a part that's zero.
+
+### Editing
 - A new piece goes below the selection: first inside an unfolded section, or after a folded one. Hairpins, chicanes and closing runs arrive folded.
-- Moving up or down stays inside a section. Moving out puts the row just after its section, which changes the road unless it was the last.
-- The selection follows a row that's moved, even past an identical one. An edit that leaves the design as it was isn't a step to undo.
+- Moving up or down swaps two neighbors in one section. Moving in or out crosses just one section, and moving out puts the row just after it, which changes the road unless the row was the last. A move is refused only if there's nowhere to go. The selection follows the row, even past an identical one.
+- Making or dissolving a section keeps the pieces' order, and the other sections that they're in.
+- The car, the start, locks and folds are saved with the design. A file that gives no start has a standing one.
+- Changing the car, the start or a lock is a step to undo, but an edit that leaves the design as it was isn't. Undoing an edit puts the folds back as they were before it.
 - A piece's row is never cut short on a terminal of 80 by 24 or more. If it doesn't fit on one line, its lock, X, braking and speeds go on a second. A section's row keeps to one line, and its name may be cut short.
-- Mirroring swaps left and right, and leaves ramps alone.
-- Folding is saved, but isn't a step to undo. Undoing an edit puts the folds back as they were before it. The undo history lasts until the program ends.
-- A closing run has at most 4 bends and 12 pieces, and is added at the end as a section. Up to 5 are offered, each with different bends: the fewest pieces first, and then the shortest. Runs that add a clash are offered, with a warning, only if the search finds no others.
-- A run is always offered if the road ends within 1 km of the start line each way, and within 100 m of its height. The search doesn't try every run: it puts ramps first or last, and makes only small detours, so a run that's built by hand may have fewer pieces, or avoid a clash.
-- A fit changes the lengths of one, two or three straights or ramps, even in folded sections. Only those that change as few pieces as any fit can are offered, even if they're all too low.
-- The best fit adds and takes off the fewest squares. In a tie, it's the one whose first changed piece comes earlier in the lap, then its second, then its third. For the same pieces, it's the one that leaves the first shorter, then the second.
-- Each set of pieces is offered once, with its best lengths. The best five are taken before headroom is looked at. Those whose circuit has a crossing without it, old or new, then go last.
+
+### Runs, fits and locks
+- While runs or fits are being compared, the editing keys do nothing, and nor do `v` and `R`.
+- A run is added at the end as a section. The search doesn't try every run: it puts ramps first or last, and makes only small detours, so a run that's built by hand may have fewer pieces, or avoid a clash.
+- A fit reaches into folded sections, and leaves the selection where it was.
+- The best fit adds and takes off the fewest squares. In a tie, it's the one whose first changed piece comes earlier in the lap, then its second, then its third. For the same pieces, it's the one that leaves the first shorter, then the second. Each set of pieces is offered once, with its best lengths.
+- A fit says "X too low" if its circuit has any crossing without headroom, old or new.
 - An offer writes lengths as the rows do, with no comma, as in "straight 80→2000 m". A name that leaves no room for the lengths gets a line to itself, and is cut short if it's wider than the list.
-- A lock stays with its row through every edit, and a duplicate has the same locks. New rows start unlocked, even a section that's put around a locked row.
-- A section's lock covers what's in it at the time. Only the section's own row shows `*`, and `L` on a row inside changes only that row's lock. Dissolving a locked section locks each row that was directly in it.
-- The cars' figures are made up, and are in src/speed.stet. Slopes change braking and acceleration, and cornering doesn't reduce either.
+- A lock stops nothing but fits. It stays with its row through every edit, and a duplicate has the same locks. New rows start unlocked, even a section that's put around a locked row.
+- A section's lock covers what's in it at the time, however deep. Only the section's own row shows `*`, and `L` on a row inside changes only that row's lock. Dissolving a locked section locks each row that was directly in it.
+
+### Speed and passing
+- The cars' figures are made up, and are in src/speed.stet.
 - A likely passing place is a braking zone that follows at least 200 m at full throttle and sheds at least 30% of the speed, going by the km/h that are shown. The stop at the end of an open track isn't one.
-- A bend only interrupts full throttle where the tires' limit holds the car's speed steady. The kart takes fast and sweeping bends flat out, so they count toward its run, and are green.
-- A mark that moves never pushes out one that needn't. The start gets the first choice of room, and then the passing places in their order. On the map, it covers a B or an = only if no cell around it is without a mark. An X or the start still covers the arrow at an open road's end, and Xs may overlap each other.
-- An export saves the design first, and is refused if NAME.svg is the design's own file, another design or a link. So it is if that file can't be read, since it may be a design. A picture that's already the same may keep its date. An open track can be exported, and its picture says that it's open. The picture names only the outermost sections.
-- A new file isn't created until the first change. If a save fails, or finds that something else has changed the file, a warning stays on the screen and the save is tried again.
-- While "Not saved" is showing, there's something to save, even if the edit has since been undone. So that window still writes a spare if its last save fails.
-- A file has changed if its bytes have. So a window that saved writes a spare at the end even if another window only carried on from its design.
+- A bend that's taken flat out, as the kart takes fast and sweeping ones, counts as full throttle.
+- Nothing before an open track's start line counts toward its distance, its time or the run before a passing place. Braking that's under way there is a zone that begins at the line, so it's never a passing place.
+- With a rolling start, an open track's chart title and picture say "rolling start". The status line never does, and a design with no pieces isn't an open track.
+
+### Marks
+- An X never moves, and Xs may overlap each other. The start gives way to an X. A passing place gives way to an X, the start, an earlier passing place, and the map's arrow at an open road's end. An X or the start covers that arrow.
+- A mark that moves never pushes out one that needn't. The start gets the first choice of room, and then the passing places in their order. The counts and the captions have every passing place, even one that had no room.
+- On the map, a mark that moves covers a B or an = only if no cell around it is without a mark. In the picture, a badge gives way if the two would overlap at all, and has a thin line to its true place.
+
+### Files
+- A new file isn't created until the first change. A file has changed if its bytes have, even if another window only carried on from this one's design.
+- While "Not saved" is showing, there's something to save, even if the edit has since been undone.
+- The last save comes however the program ends: by `q`, Ctrl-C, a closed terminal or a signal. If it fails, the closing message says why and names the spare, and the program exits with 1, or by the signal.
+- A window that has saved anything, even a fold, looks at the file once more as it ends. If the file is gone, the design is saved there again. If it has changed, or can't be read or saved again, it's left alone, and the design goes to a spare. A window that has saved nothing, and has nothing to save, writes nothing and ends quietly.
+- A spare takes the first free name of NAME.unsaved.json, NAME.2.unsaved.json and so on. A name is taken if anything is there, even a link that leads nowhere.
+- NAME loses a final `.json` in any mix of capitals, and no other ending. So monza.v1 exports to monza.v1.svg.
+- An export saves the design first, and is also refused if NAME.svg is the design's own file or a link. A picture that's already the same may keep its date. An open track can be exported, and its picture says that it's open. The picture names only the outermost sections, and only those that hold a piece.
 - A save fails as busy if another window is stuck halfway through its own. It waits 150 ms for that while editing, and 2.5 s at the end. An export waits 2 s for a window that's writing NAME.svg.
-- A spare's name is taken if anything is there, even a link that leads nowhere.
 - A picture or a spare whose name has over 222 bytes is first written as draft-NUMBER.svg or draft-NUMBER.unsaved.json, which a kill or a crash can leave behind.
-- The signals that the program catches are SIGHUP, SIGINT, SIGQUIT and SIGTERM. After one, it has 5 s to finish, even if it was already making its last save. An export is given up unless it's all but done, and any earlier picture then stays as it was. Keys that are still waiting behind the export are dropped.
+- The program catches SIGHUP, SIGINT, SIGQUIT and SIGTERM, and their 5 s apply even if it was already making its last save. An export is then given up unless it's all but done, and any earlier picture stays as it was. Keys that are still waiting behind the export are dropped.
 - A link in the working folder that leads out of it can't be opened as a design if the link's name ends in .svg or .unsaved.json.
